@@ -1,0 +1,55 @@
+// Makes tubes from each one's value and count.
+fn tubes_of(stock: [(u32, u16)]) -> List<Tube> {
+  stock.map(((value, count)) => Tube { value, count })
+}
+
+// Returns just enough scratch, full of leftovers that would mislead a search that trusted them.
+fn scratch_for(owed: u32) -> List<Cost> { List.filled(scratch_size(owed), Cost { points: -7 }) }
+
+fn planned(owed: u32, tubes: [Tube]) -> List<u16> {
+  var scratch = scratch_for(owed), drops = List.filled(tubes.size, u16(9))
+  plan(owed, tubes, edit scratch, edit drops)
+  drops
+}
+
+test "thirty cents is three dimes when there are plenty of quarters and no nickels" {
+  expect planned(30, tubes_of([(25, 80), (10, 3), (5, 0)])) == [0, 3, 0]
+}
+
+test "well stocked tubes pay with the fewest coins, in whatever order they come" {
+  expect planned(140, tubes_of([(5, 50), (10, 50), (25, 50), (100, 50)])) == [1, 1, 1, 1]
+  expect planned(6, tubes_of([(3, 50), (4, 50), (1, 50)])) == [2, 0, 0]
+}
+
+test "two tubes of one coin are both used if they have to be" {
+  expect planned(75, tubes_of([(25, 1), (25, 2)])) == [1, 2]
+}
+
+test "owing nothing drops nothing" {
+  expect planned(0, tubes_of([(5, 50), (10, 0)])) == [0, 0]
+  expect planned(0, []) == []
+}
+
+test "a slot with no tube is never used" {
+  expect planned(10, tubes_of([(0, 50), (5, 2), (0, 0)])) == [0, 2, 0]
+}
+
+test "an amount that the coins can't make is refused" {
+  expect planned(each(3, 15, 30, 100), tubes_of([(25, 2), (10, 2)])) fails :no_exact_change
+  expect planned(5, []) fails :no_exact_change
+}
+
+test "a call that fails leaves nothing to drop" {
+  tubes = tubes_of([(25, 2), (10, 2)])
+  var scratch = scratch_for(30), drops: List<u16> = [1, 1]
+  expect plan(30, tubes, edit scratch, edit drops) fails :no_exact_change
+  expect drops == [0, 0]
+
+  drops = [1, 1]
+  expect plan(35, tubes, edit scratch, edit drops) fails :scratch_too_small
+  expect drops == [0, 0]
+
+  drops = [1, 1, 1]
+  expect plan(25, tubes, edit scratch, edit drops) fails :wrong_drops_size
+  expect drops == [0, 0, 0]
+}

@@ -1,0 +1,13 @@
+// What the firmware knows about a coin tube.
+
+pub data Tube {
+  // What one coin is worth, in the same unit as the amount owed. Use 0 for a slot with no tube.
+  value: u32,
+  // How many coins the tube holds.
+  count: u16,
+}
+
+// Returns the most coins that a plan may take from this tube.
+pub fn Tube.available(self) -> u16 {
+  if @value == 0 { 0 } else { @count }
+}
