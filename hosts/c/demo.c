@@ -1,0 +1,28 @@
+// Pays a few customers from a simulated machine, and prints what each one gets.
+#include <stdio.h>
+#include "machine.h"
+
+static void serve(const char *situation, Machine machine, uint32_t owed) {
+  printf("%s, %u cents:", situation, owed);
+  Payout payout = machine_pay(&machine, owed);
+  for (int i = TUBE_COUNT - 1; i >= 0; i--) {
+    if (payout.dropped[i] > 0) printf(" %ux%u", payout.dropped[i], machine.tubes[i].value);
+  }
+  if (payout.unpaid > 0) printf(" still owes %u", payout.unpaid);
+  putchar('\n');
+}
+
+static Machine stocked(uint16_t nickels, uint16_t dimes, uint16_t quarters, uint16_t dollars) {
+  return (Machine){.tubes = {
+    [NICKELS] = {.value = 5, .count = nickels},
+    [DIMES] = {.value = 10, .count = dimes},
+    [QUARTERS] = {.value = 25, .count = quarters},
+    [DOLLARS] = {.value = 100, .count = dollars},
+  }};
+}
+
+int main(void) {
+  serve("Full tubes", stocked(60, 60, 60, 60), 145);
+  serve("No nickels", stocked(0, 60, 60, 60), 30);
+  serve("No nickels", stocked(0, 60, 60, 60), 15);
+}

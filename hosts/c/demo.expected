@@ -1,0 +1,3 @@
+Full tubes, 145 cents: 1x100 1x25 2x10
+No nickels, 30 cents: 3x10
+No nickels, 15 cents: still owes 15
