@@ -53,3 +53,54 @@ test "a call that fails leaves nothing to drop" {
   expect plan(25, tubes, edit scratch, edit drops) fails :wrong_drops_size
   expect drops == [0, 0, 0]
 }
+
+// The model lists every exact payout, and judges them one coin at a time.
+
+fn exact_payouts(owed: Int, tubes: [Tube]) -> List<List<u16>> {
+  var payouts = List<List<u16>>()
+  tube = tubes.last() else {
+    if owed == 0 { payouts.push([]) }
+    return payouts
+  }
+
+  for coins in 0..=Int(tube.count) {
+    if coins * tube.value > owed { break }
+    for others in exact_payouts(owed - coins * tube.value, tubes[..tubes.size - 1]) {
+      payouts.push(others + [u16(coins)])
+    }
+  }
+
+  payouts
+}
+
+fn model_cost(tubes: [Tube], drops: [u16]) -> Int {
+  var points = 0
+  for at, _ in tubes {
+    for _ in 0..drops[at] { points += 1 }
+  }
+
+  points
+}
+
+fn expect_a_best_payout(owed: u32, tubes: [Tube]) {
+  payouts = exact_payouts(owed, tubes)
+  if payouts.min_by(payout => model_cost(tubes, payout)) is some(best) {
+    drops = planned(owed, tubes)
+    expect payouts.has(drops)
+    expect model_cost(tubes, drops) == model_cost(tubes, best)
+  } else {
+    expect planned(owed, tubes) fails :no_exact_change
+  }
+}
+
+// Small numbers make it likely that an amount can be paid in several ways.
+type SmallTubes = List<Tube> where it.size <= 4
+
+test "a plan is as good as the best of all payouts" (drawn: SmallTubes) {
+  tubes = drawn.map(tube => Tube { value: tube.value % 13, count: tube.count % 16 })
+  for owed in 0..=30 { expect_a_best_payout(u32(owed), tubes) }
+}
+
+test "the largest values and counts are planned like any others" (tubes: SmallTubes, owed: u8) {
+  expect_a_best_payout(owed % 16, tubes)
+}
