@@ -19,6 +19,8 @@ export fn scratch_size(owed: u32) -> Int { Int(owed) + 1 }
 // Plans a payout of exactly `owed`, and sets `drops[i]` to the number of coins to drop from
 // `tubes[i]`. If it fails, `drops` is all zeros. `scratch` is working memory, whose contents don't
 // matter before or after the call.
+//
+// Of all the exact payouts, it picks one that takes the fewest coins out of reserves.
 export fn plan(owed: u32, tubes: [Tube], edit scratch: [Cost], edit drops: [u16]) fails Problem {
   // Firmware that overlooks a failure mustn't pay out the previous customer's change.
   drops.fill(0)

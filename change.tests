@@ -3,8 +3,15 @@ fn tubes_of(stock: [(u32, u16)]) -> List<Tube> {
   stock.map(((value, count)) => Tube { value, count })
 }
 
+// Makes tubes from each one's value, count and reserve.
+fn reserved_tubes(stock: [(u32, u16, u16)]) -> List<Tube> {
+  stock.map(((value, count, reserve)) => Tube { value, count, reserve })
+}
+
 // Returns just enough scratch, full of leftovers that would mislead a search that trusted them.
-fn scratch_for(owed: u32) -> List<Cost> { List.filled(scratch_size(owed), Cost { points: -7 }) }
+fn scratch_for(owed: u32) -> List<Cost> {
+  List.filled(scratch_size(owed), Cost { reserve_coins: -7, points: -7 })
+}
 
 fn planned(owed: u32, tubes: [Tube]) -> List<u16> {
   var scratch = scratch_for(owed), drops = List.filled(tubes.size, u16(9))
@@ -54,6 +61,23 @@ test "a call that fails leaves nothing to drop" {
   expect drops == [0, 0, 0]
 }
 
+test "a reserve is left alone, even if that takes a fistful of nickels" {
+  expect planned(200, reserved_tubes([(100, 5, 5), (5, 60, 5)])) == [0, 40]
+}
+
+test "a tube can be taken right down to its reserve" {
+  expect planned(20, reserved_tubes([(10, 7, 5), (5, 5, 5)])) == [2, 0]
+}
+
+test "a reserve is used if there's no other way, and as little as possible" {
+  expect planned(30, reserved_tubes([(25, 80, 5), (10, 3, 5)])) == [0, 3]
+  expect planned(55, reserved_tubes([(25, 4, 5), (10, 80, 5), (5, 4, 5)])) == [1, 3, 0]
+}
+
+test "a tube that's already under its reserve doesn't excuse a dip into another" {
+  expect planned(25, reserved_tubes([(25, 4, 4), (10, 1, 9), (5, 40, 4)])) == [0, 0, 5]
+}
+
 // The model lists every exact payout, and judges them one coin at a time.
 
 fn exact_payouts(owed: Int, tubes: [Tube]) -> List<List<u16>> {
@@ -63,7 +87,8 @@ fn exact_payouts(owed: Int, tubes: [Tube]) -> List<List<u16>> {
     return payouts
   }
 
-  for coins in 0..=Int(tube.count) {
+  on_hand = if tube.value == 0 { 0 } else { Int(tube.count) }
+  for coins in 0..=on_hand {
     if coins * tube.value > owed { break }
     for others in exact_payouts(owed - coins * tube.value, tubes[..tubes.size - 1]) {
       payouts.push(others + [u16(coins)])
@@ -73,13 +98,17 @@ fn exact_payouts(owed: Int, tubes: [Tube]) -> List<List<u16>> {
   payouts
 }
 
-fn model_cost(tubes: [Tube], drops: [u16]) -> Int {
-  var points = 0
-  for at, _ in tubes {
-    for _ in 0..drops[at] { points += 1 }
+fn model_cost(tubes: [Tube], drops: [u16]) -> (Int, Int) {
+  var reserve_coins = 0, points = 0
+  for at, tube in tubes {
+    for dropped in 0..Int(drops[at]) {
+      spare = Int(tube.count) - dropped - tube.reserve
+      if spare <= 0 { reserve_coins += 1 }
+      points += 1
+    }
   }
 
-  points
+  (reserve_coins, points)
 }
 
 fn expect_a_best_payout(owed: u32, tubes: [Tube]) {
@@ -97,7 +126,12 @@ fn expect_a_best_payout(owed: u32, tubes: [Tube]) {
 type SmallTubes = List<Tube> where it.size <= 4
 
 test "a plan is as good as the best of all payouts" (drawn: SmallTubes) {
-  tubes = drawn.map(tube => Tube { value: tube.value % 13, count: tube.count % 16 })
+  tubes = drawn.map(tube => Tube {
+    value: tube.value % 13,
+    count: tube.count % 16,
+    reserve: tube.reserve % 6,
+  })
+
   for owed in 0..=30 { expect_a_best_payout(u32(owed), tubes) }
 }
 

@@ -50,7 +50,7 @@ fn choose(tube: Tube, others: [Cost], amount: Size) -> Choice {
     rest -= tube.value
     if others[rest] == unpayable { continue }
 
-    total = others[rest].plus(cost.of_dropping(coins))
+    total = others[rest].plus(cost.of_dropping(tube, coins))
     if total.is_below(best.cost) { best = Choice { coins, cost: total } }
   }
 

@@ -5,6 +5,8 @@ pub data Tube {
   value: u32,
   // How many coins the tube holds.
   count: u16,
+  // How many coins the operator wants left in the tube. It may be more than `count`.
+  reserve: u16 = 0,
 }
 
 // Returns the most coins that a plan may take from this tube.

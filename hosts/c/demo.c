@@ -14,10 +14,10 @@ static void serve(const char *situation, Machine machine, uint32_t owed) {
 
 static Machine stocked(uint16_t nickels, uint16_t dimes, uint16_t quarters, uint16_t dollars) {
   return (Machine){.tubes = {
-    [NICKELS] = {.value = 5, .count = nickels},
-    [DIMES] = {.value = 10, .count = dimes},
-    [QUARTERS] = {.value = 25, .count = quarters},
-    [DOLLARS] = {.value = 100, .count = dollars},
+    [NICKELS] = {.value = 5, .count = nickels, .reserve = 5},
+    [DIMES] = {.value = 10, .count = dimes, .reserve = 5},
+    [QUARTERS] = {.value = 25, .count = quarters, .reserve = 5},
+    [DOLLARS] = {.value = 100, .count = dollars, .reserve = 5},
   }};
 }
 
@@ -25,4 +25,5 @@ int main(void) {
   serve("Full tubes", stocked(60, 60, 60, 60), 145);
   serve("No nickels", stocked(0, 60, 60, 60), 30);
   serve("No nickels", stocked(0, 60, 60, 60), 15);
+  serve("Quarters at their reserve", stocked(60, 60, 5, 60), 50);
 }
