@@ -21,6 +21,8 @@ export fn scratch_size(owed: u32) -> Int { Int(owed) + 1 }
 // matter before or after the call.
 //
 // Of all the exact payouts, it picks one that takes the fewest coins out of reserves.
+//
+// If a tube jams partway, update the counts, set its `is_jammed`, and plan what's still owed.
 export fn plan(owed: u32, tubes: [Tube], edit scratch: [Cost], edit drops: [u16]) fails Problem {
   // Firmware that overlooks a failure mustn't pay out the previous customer's change.
   drops.fill(0)

@@ -78,6 +78,28 @@ test "a tube that's already under its reserve doesn't excuse a dip into another"
   expect planned(25, reserved_tubes([(25, 4, 4), (10, 1, 9), (5, 40, 4)])) == [0, 0, 5]
 }
 
+test "after a jam, the remainder comes from the other tubes" {
+  var tubes = tubes_of([(25, 40), (10, 40), (5, 40)])
+  expect planned(75, tubes) == [3, 0, 0]
+
+  // One quarter drops, and the next one sticks.
+  tubes[0].count -= 1
+  tubes[0].is_jammed = true
+  expect planned(50, tubes) == [0, 5, 0]
+
+  tubes[1].is_jammed = true
+  expect planned(50, tubes) == [0, 0, 10]
+
+  tubes[2].is_jammed = true
+  expect planned(50, tubes) fails :no_exact_change
+}
+
+test "coins in a jammed tube don't stand in the way of using a reserve" {
+  var tubes = reserved_tubes([(10, 40, 5), (5, 2, 5)])
+  tubes[0].is_jammed = true
+  expect planned(10, tubes) == [0, 2]
+}
+
 // The model lists every exact payout, and judges them one coin at a time.
 
 fn exact_payouts(owed: Int, tubes: [Tube]) -> List<List<u16>> {
@@ -87,7 +109,7 @@ fn exact_payouts(owed: Int, tubes: [Tube]) -> List<List<u16>> {
     return payouts
   }
 
-  on_hand = if tube.value == 0 { 0 } else { Int(tube.count) }
+  on_hand = if tube.is_jammed or tube.value == 0 { 0 } else { Int(tube.count) }
   for coins in 0..=on_hand {
     if coins * tube.value > owed { break }
     for others in exact_payouts(owed - coins * tube.value, tubes[..tubes.size - 1]) {
@@ -130,6 +152,7 @@ test "a plan is as good as the best of all payouts" (drawn: SmallTubes) {
     value: tube.value % 13,
     count: tube.count % 16,
     reserve: tube.reserve % 6,
+    is_jammed: tube.is_jammed and tube.count % 3 == 0,
   })
 
   for owed in 0..=30 { expect_a_best_payout(u32(owed), tubes) }

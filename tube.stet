@@ -7,9 +7,11 @@ pub data Tube {
   count: u16,
   // How many coins the operator wants left in the tube. It may be more than `count`.
   reserve: u16 = 0,
+  // Whether the tube can't drop coins just now.
+  is_jammed: Bool = false,
 }
 
 // Returns the most coins that a plan may take from this tube.
 pub fn Tube.available(self) -> u16 {
-  if @value == 0 { 0 } else { @count }
+  if @is_jammed or @value == 0 { 0 } else { @count }
 }

@@ -26,4 +26,11 @@ int main(void) {
   serve("No nickels", stocked(0, 60, 60, 60), 30);
   serve("No nickels", stocked(0, 60, 60, 60), 15);
   serve("Quarters at their reserve", stocked(60, 60, 5, 60), 50);
+
+  Machine sticky = stocked(60, 60, 60, 60);
+  sticky.jams_on_try[QUARTERS] = 2;
+  serve("The second quarter jams", sticky, 75);
+
+  sticky.jams_on_try[DIMES] = sticky.jams_on_try[NICKELS] = 1;
+  serve("So do the dimes and nickels", sticky, 75);
 }

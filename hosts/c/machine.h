@@ -11,6 +11,8 @@ enum { MAX_CHANGE = 2000 };
 
 typedef struct {
   change_Tube tubes[TUBE_COUNT];
+  // For the simulation: which try of each motor will jam. 1 is the next, and 0 is never.
+  unsigned jams_on_try[TUBE_COUNT];
 } Machine;
 
 // What the customer got.
@@ -19,7 +21,8 @@ typedef struct {
   uint32_t unpaid;
 } Payout;
 
-// Drops `owed` cents in change, and keeps the stock counts up to date.
+// Drops `owed` cents in change, and keeps the stock counts up to date. It works around jams, and
+// leaves something unpaid only if the tubes that still work can't make that amount.
 Payout machine_pay(Machine *machine, uint32_t owed);
 
 #endif
