@@ -16,6 +16,13 @@ pub type Problem =
 // Returns how many entries `scratch` needs in order to pay `owed`, or any smaller amount.
 export fn scratch_size(owed: u32) -> Int { Int(owed) + 1 }
 
+// Returns whether `plan` would find a payout of `owed`, even if only by using a reserve.
+export fn can_pay(owed: u32, tubes: [Tube], edit scratch: [Cost]) -> Bool fails Problem {
+  size = scratch_size(owed)
+  if scratch.size < size { fail :scratch_too_small }
+  search.has_payout(tubes, edit scratch[..size])
+}
+
 // Plans a payout of exactly `owed`, and sets `drops[i]` to the number of coins to drop from
 // `tubes[i]`. If it fails, `drops` is all zeros. `scratch` is working memory, whose contents don't
 // matter before or after the call.

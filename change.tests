@@ -19,6 +19,11 @@ fn planned(owed: u32, tubes: [Tube]) -> List<u16> {
   drops
 }
 
+fn is_payable(owed: u32, tubes: [Tube]) -> Bool {
+  var scratch = scratch_for(owed)
+  can_pay(owed, tubes, edit scratch)
+}
+
 test "thirty cents is three dimes when there are plenty of quarters and no nickels" {
   expect planned(30, tubes_of([(25, 80), (10, 3), (5, 0)])) == [0, 3, 0]
 }
@@ -100,6 +105,17 @@ test "coins in a jammed tube don't stand in the way of using a reserve" {
   expect planned(10, tubes) == [0, 2]
 }
 
+test "before a sale, change counts as possible even if it needs a reserve" {
+  tubes = reserved_tubes([(25, 80, 5), (10, 3, 5)])
+  expect is_payable(30, tubes) and is_payable(0, tubes)
+  expect not is_payable(15, tubes) and not is_payable(40, tubes)
+}
+
+test "too little scratch is a problem of its own, and not a no" {
+  var scratch = scratch_for(20)
+  expect can_pay(25, tubes_of([(25, 1), (10, 1)]), edit scratch) fails :scratch_too_small
+}
+
 // The model lists every exact payout, and judges them one coin at a time.
 
 fn exact_payouts(owed: Int, tubes: [Tube]) -> List<List<u16>> {
@@ -135,6 +151,7 @@ fn model_cost(tubes: [Tube], drops: [u16]) -> (Int, Int) {
 
 fn expect_a_best_payout(owed: u32, tubes: [Tube]) {
   payouts = exact_payouts(owed, tubes)
+  expect is_payable(owed, tubes) == not payouts.is_empty()
   if payouts.min_by(payout => model_cost(tubes, payout)) is some(best) {
     drops = planned(owed, tubes)
     expect payouts.has(drops)

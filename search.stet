@@ -9,16 +9,23 @@ import ./tube { Tube }
 // How many coins to take from one tube, and the cost of the whole payout if we do.
 data Choice { coins: u16, cost: Cost }
 
+// Returns whether the tubes can pay the amount that's the last index of `row`.
+pub fn has_payout(tubes: [Tube], edit row: [Cost]) -> Bool {
+  require row.size > 0
+
+  fill_costs(tubes, edit row)
+  row[row.size - 1] != unpayable
+}
+
 // Writes the cheapest payout to `drops`, or returns false and leaves it alone if there's none. The
 // amount to pay is the last index of `row`.
 pub fn cheapest_payout(tubes: [Tube], edit row: [Cost], edit drops: [u16]) -> Bool {
   require row.size > 0, drops.size == tubes.size
 
-  var left = row.size - 1
-  fill_costs(tubes, edit row)
-  if row[left] == unpayable { return false }
+  if not has_payout(tubes, edit row) { return false }
 
   // Each tube's share depends on what the tubes before it can pay, so that row is worked out again.
+  var left = row.size - 1
   for at, tube in reverse tubes {
     fill_costs(tubes[..at], edit row[..=left])
     drops[at] = choose(tube, row, left).coins

@@ -4,6 +4,11 @@
 
 static void serve(const char *situation, Machine machine, uint32_t owed) {
   printf("%s, %u cents:", situation, owed);
+  if (!machine_can_pay(&machine, owed)) {
+    puts(" no sale, exact change only");
+    return;
+  }
+
   Payout payout = machine_pay(&machine, owed);
   for (int i = TUBE_COUNT - 1; i >= 0; i--) {
     if (payout.dropped[i] > 0) printf(" %ux%u", payout.dropped[i], machine.tubes[i].value);

@@ -10,6 +10,13 @@ static change_TubeSlice tubes_of(const Machine *machine) {
   return (change_TubeSlice){machine->tubes, TUBE_COUNT};
 }
 
+bool machine_can_pay(const Machine *machine, uint32_t owed) {
+  if (owed > MAX_CHANGE) return false;
+  change_BoolOrProblem answer = change_can_pay(owed, tubes_of(machine), scratch);
+  assert(answer.kind == change_BoolOrProblem_ok);  // The scratch is enough for MAX_CHANGE.
+  return answer.ok;
+}
+
 // Stands in for a motor and its exit sensor. Returns whether a coin came out.
 static bool run_motor(Machine *machine, int tube) {
   assert(machine->tubes[tube].count > 0 && !machine->tubes[tube].is_jammed);

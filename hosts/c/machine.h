@@ -21,6 +21,9 @@ typedef struct {
   uint32_t unpaid;
 } Payout;
 
+// Returns whether to go ahead with a sale that would leave `owed` cents in change.
+bool machine_can_pay(const Machine *machine, uint32_t owed);
+
 // Drops `owed` cents in change, and keeps the stock counts up to date. It works around jams, and
 // leaves something unpaid only if the tubes that still work can't make that amount.
 Payout machine_pay(Machine *machine, uint32_t owed);
