@@ -13,3 +13,6 @@ build() {
 build demo
 dist/demo > dist/demo.out
 diff hosts/c/demo.expected dist/demo.out
+
+build trading
+dist/trading

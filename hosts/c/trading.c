@@ -1,0 +1,142 @@
+// Runs a simulated machine through many restocking rounds, and checks every payout. It also serves
+// the same customers with the largest coins that work, to compare the two ways.
+#include <stdio.h>
+#include <stdlib.h>
+#include "machine.h"
+
+enum { ROUNDS = 500, CUSTOMERS_PER_ROUND = 150, TUBE_CAPACITY = 80, RESERVE = 4 };
+
+#define CHECK(condition) \
+  ((condition) ? (void)0 : (printf("FAILED at line %d: %s\n", __LINE__, #condition), exit(1)))
+
+// How many coins the operator loads. The rounds take turns, so that each tube gets to run low.
+static const uint16_t loadings[][TUBE_COUNT] = {
+  {60, 40, 60, 30}, {80, 20, 80, 30}, {20, 70, 80, 20}, {70, 60, 30, 30}, {70, 30, 80, 15},
+};
+
+static Machine restocked(int round) {
+  static const uint32_t values[TUBE_COUNT] = {5, 10, 25, 100};
+  const uint16_t *counts = loadings[round % (sizeof loadings / sizeof *loadings)];
+  Machine machine = {0};
+  for (int i = 0; i < TUBE_COUNT; i++) {
+    machine.tubes[i] = (change_Tube){.value = values[i], .count = counts[i], .reserve = RESERVE};
+  }
+  return machine;
+}
+
+static uint64_t random_state;
+
+static uint32_t random_below(uint32_t limit) {
+  random_state = random_state * 6364136223846793005u + 1442695040888963407u;
+  return (uint32_t)(random_state >> 33) % limit;
+}
+
+// Looks for a payout from the first `tube_count` tubes, trying large coins first. It's written
+// without the library, so that it can judge it.
+static bool largest_first(const Machine *machine, int tube_count, bool may_use_reserves,
+                          uint32_t owed, uint16_t drops[TUBE_COUNT]) {
+  if (tube_count == 0) return owed == 0;
+  change_Tube tube = machine->tubes[tube_count - 1];
+  int most = tube.count - (may_use_reserves ? 0 : tube.reserve);
+  if (most < 0 || tube.is_jammed) most = 0;
+  if ((uint32_t)most > owed / tube.value) most = owed / tube.value;
+  for (int coins = most; coins >= 0; coins--) {
+    drops[tube_count - 1] = coins;
+    uint32_t rest = owed - coins * tube.value;
+    if (largest_first(machine, tube_count - 1, may_use_reserves, rest, drops)) return true;
+  }
+  return false;
+}
+
+static bool payout_exists(const Machine *machine, bool may_use_reserves, uint32_t owed) {
+  uint16_t drops[TUBE_COUNT];
+  return largest_first(machine, TUBE_COUNT, may_use_reserves, owed, drops);
+}
+
+// A way of giving change. It returns false if it turns the sale down.
+typedef bool Payer(Machine *machine, uint32_t owed, Payout *payout);
+
+static bool pay_largest_first(Machine *machine, uint32_t owed, Payout *payout) {
+  if (!largest_first(machine, TUBE_COUNT, true, owed, payout->dropped)) return false;
+  for (int i = 0; i < TUBE_COUNT; i++) machine->tubes[i].count -= payout->dropped[i];
+  return true;
+}
+
+static bool pay_by_library(Machine *machine, uint32_t owed, Payout *payout) {
+  const Machine before = *machine;
+  bool is_possible = machine_can_pay(machine, owed);
+  CHECK(is_possible == payout_exists(&before, true, owed));
+  if (!is_possible) return false;
+
+  *payout = machine_pay(machine, owed);
+  uint32_t paid = 0;
+  bool has_jammed = false, used_a_reserve = false;
+  for (int i = 0; i < TUBE_COUNT; i++) {
+    change_Tube was = before.tubes[i], is = machine->tubes[i];
+    CHECK(payout->dropped[i] + is.count == was.count);
+    paid += payout->dropped[i] * is.value;
+    has_jammed |= is.is_jammed && !was.is_jammed;
+    used_a_reserve |= is.count < was.count && is.count < is.reserve;
+  }
+  CHECK(paid + payout->unpaid == owed);
+  if (payout->unpaid > 0) CHECK(has_jammed && !payout_exists(machine, true, payout->unpaid));
+  if (used_a_reserve && !has_jammed) CHECK(!payout_exists(&before, false, owed));
+  return true;
+}
+
+// Takes one customer's money, and returns the change that they're owed. Coins go into their tubes
+// while there's room, and notes go to the cash box.
+static uint32_t take_money(Machine *machine) {
+  uint32_t price = 75 + 5 * random_below(30), credit = 0, habit = random_below(20);
+  while (credit < price) {
+    if (habit == 0) {
+      credit += 500;
+    } else if (habit < 12) {
+      credit += 100;
+    } else {
+      static const int pocket[] = {NICKELS, DIMES, QUARTERS, QUARTERS, QUARTERS, QUARTERS};
+      change_Tube *tube = &machine->tubes[pocket[random_below(6)]];
+      if (tube->count < TUBE_CAPACITY) tube->count++;
+      credit += tube->value;
+    }
+  }
+  return credit - price;
+}
+
+typedef struct { long sales, lost_sales, short_payouts, coins, emptied_tubes; } Totals;
+
+static Totals trade(const char *title, Payer *pay, bool has_jams) {
+  Totals totals = {0};
+  random_state = 1;
+  for (int round = 0; round < ROUNDS; round++) {
+    Machine machine = restocked(round);
+    for (int i = 0; has_jams && i < TUBE_COUNT; i++) machine.jams_on_try[i] = random_below(400);
+    for (int customer = 0; customer < CUSTOMERS_PER_ROUND; customer++) {
+      Machine after = machine;
+      Payout payout = {0};
+      if (!pay(&after, take_money(&after), &payout)) {
+        totals.lost_sales++;  // The customer gets their own money back.
+        continue;
+      }
+      machine = after;
+      totals.sales++;
+      totals.short_payouts += payout.unpaid > 0;
+      for (int i = 0; i < TUBE_COUNT; i++) {
+        totals.coins += payout.dropped[i];
+        totals.emptied_tubes += payout.dropped[i] > 0 && machine.tubes[i].count == 0;
+      }
+    }
+  }
+  printf("%-18s %4ld tubes emptied, %5ld sales lost, %3ld left short, %.2f coins a sale\n", title,
+         totals.emptied_tubes, totals.lost_sales, totals.short_payouts,
+         (double)totals.coins / totals.sales);
+  return totals;
+}
+
+int main(void) {
+  Totals plain = trade("Largest first:", pay_largest_first, false);
+  Totals library = trade("Library:", pay_by_library, false);
+  Totals jammed = trade("Library and jams:", pay_by_library, true);
+  CHECK(library.emptied_tubes < plain.emptied_tubes);
+  CHECK(jammed.short_payouts > 0);  // Otherwise the check of an unpaid remainder never ran.
+}
