@@ -27,7 +27,8 @@ export fn can_pay(owed: u32, tubes: [Tube], edit scratch: [Cost]) -> Bool fails 
 // `tubes[i]`. If it fails, `drops` is all zeros. `scratch` is working memory, whose contents don't
 // matter before or after the call.
 //
-// Of all the exact payouts, it picks one that takes the fewest coins out of reserves.
+// Of all the exact payouts, it picks one that takes the fewest coins out of reserves. Among
+// those, it prefers few coins, but will drop some more to spare a tube that's running low.
 //
 // If a tube jams partway, update the counts, set its `is_jammed`, and plan what's still owed.
 export fn plan(owed: u32, tubes: [Tube], edit scratch: [Cost], edit drops: [u16]) fails Problem {

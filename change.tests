@@ -83,6 +83,42 @@ test "a tube that's already under its reserve doesn't excuse a dip into another"
   expect planned(25, reserved_tubes([(25, 4, 4), (10, 1, 9), (5, 40, 4)])) == [0, 0, 5]
 }
 
+test "dimes give way to nickels once they're within ten of their reserve" {
+  expect planned(10, reserved_tubes([(10, 16, 5), (5, 60, 5)])) == [1, 0]
+  expect planned(10, reserved_tubes([(10, 15, 5), (5, 60, 5)])) == [0, 2]
+}
+
+test "a tube can become low partway through a payout" {
+  expect planned(40, reserved_tubes([(10, 17, 5), (5, 60, 5)])) == [2, 4]
+}
+
+test "a low tube is spared even if it has no reserve" {
+  expect planned(30, tubes_of([(25, 60), (10, 60), (5, 60)])) == [1, 0, 1]
+  expect planned(30, tubes_of([(25, 60), (10, 60), (5, 6)])) == [0, 3, 0]
+}
+
+test "a low tube isn't spared at the expense of another that's low" {
+  expect planned(10, tubes_of([(10, 2), (5, 8)])) == [1, 0]
+}
+
+test "a dollar gives way to four quarters only when the dollars are nearly out" {
+  expect planned(100, reserved_tubes([(100, 9, 5), (25, 60, 5)])) == [1, 0]
+  expect planned(100, reserved_tubes([(100, 8, 5), (25, 60, 5)])) == [0, 4]
+}
+
+test "the last spare quarter is paid out rather than five nickels" {
+  expect planned(25, reserved_tubes([(25, 6, 5), (5, 60, 5)])) == [1, 0]
+}
+
+test "of two tubes of one coin, the fuller is used when the other is low" {
+  expect planned(50, tubes_of([(25, 7), (25, 60)])) == [0, 2]
+  expect planned(50, tubes_of([(25, 60), (25, 7)])) == [2, 0]
+}
+
+test "a tie goes to the earlier tube" {
+  expect planned(50, tubes_of([(25, 40), (25, 60)])) == [2, 0]
+}
+
 test "after a jam, the remainder comes from the other tubes" {
   var tubes = tubes_of([(25, 40), (10, 40), (5, 40)])
   expect planned(75, tubes) == [3, 0, 0]
@@ -142,7 +178,7 @@ fn model_cost(tubes: [Tube], drops: [u16]) -> (Int, Int) {
     for dropped in 0..Int(drops[at]) {
       spare = Int(tube.count) - dropped - tube.reserve
       if spare <= 0 { reserve_coins += 1 }
-      points += 1
+      points += if spare > 10 { 2 } else if spare > 3 { 5 } else { 9 }
     }
   }
 
@@ -167,7 +203,7 @@ type SmallTubes = List<Tube> where it.size <= 4
 test "a plan is as good as the best of all payouts" (drawn: SmallTubes) {
   tubes = drawn.map(tube => Tube {
     value: tube.value % 13,
-    count: tube.count % 16,
+    count: tube.count % 20,
     reserve: tube.reserve % 6,
     is_jammed: tube.is_jammed and tube.count % 3 == 0,
   })

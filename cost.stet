@@ -2,6 +2,18 @@
 
 import ./tube { Tube }
 
+// Every coin costs the same few points, which keeps the handful small. A coin costs more if it's
+// one of the last above the tube's reserve, and more again if it's one of the very last. So a dime
+// that's low (5) gives way to two nickels (4), and a dollar that's nearly out (9) to four quarters
+// (8), but no coin outside a reserve gives way to five.
+const plentiful_points = 2
+const low_points = 5
+const nearly_out_points = 9
+
+// How many of the coins just above the reserve count as low, and as nearly out.
+const low_margin = 10
+const nearly_out_margin = 3
+
 // What a payout costs the machine and its customer. Lower is better, and no saving in points makes
 // up for one more coin out of a reserve.
 pub data Cost { reserve_coins: Int, points: Int }
@@ -22,7 +34,15 @@ pub fn Cost.plus(self, other: Cost) -> Cost {
 
 // Returns the cost of dropping this many coins from a tube.
 pub fn of_dropping(tube: Tube, coins: u16) -> Cost {
-  Cost { reserve_coins: taken_below(tube, coins, tube.reserve), points: coins }
+  reserve = Int(tube.reserve)
+  nearly_out = taken_below(tube, coins, reserve + nearly_out_margin)
+  low = taken_below(tube, coins, reserve + low_margin) - nearly_out
+  plentiful = Int(coins) - low - nearly_out
+
+  Cost {
+    reserve_coins: taken_below(tube, coins, reserve),
+    points: plentiful * plentiful_points + low * low_points + nearly_out * nearly_out_points,
+  }
 }
 
 // Returns how many of the dropped coins leave the tube with fewer than `level`.

@@ -30,6 +30,7 @@ int main(void) {
   serve("Full tubes", stocked(60, 60, 60, 60), 145);
   serve("No nickels", stocked(0, 60, 60, 60), 30);
   serve("No nickels", stocked(0, 60, 60, 60), 15);
+  serve("Dimes running low", stocked(60, 12, 60, 60), 35);
   serve("Quarters at their reserve", stocked(60, 60, 5, 60), 50);
 
   Machine sticky = stocked(60, 60, 60, 60);

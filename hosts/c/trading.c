@@ -138,5 +138,6 @@ int main(void) {
   Totals library = trade("Library:", pay_by_library, false);
   Totals jammed = trade("Library and jams:", pay_by_library, true);
   CHECK(library.emptied_tubes < plain.emptied_tubes);
+  CHECK(library.coins < plain.coins * 1.1);
   CHECK(jammed.short_payouts > 0);  // Otherwise the check of an unpaid remainder never ran.
 }
