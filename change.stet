@@ -13,14 +13,14 @@ pub type Problem =
   // `drops` doesn't have exactly one entry for each tube.
   | wrong_drops_size
 
-// Returns how many entries `scratch` needs in order to pay `owed`, or any smaller amount.
-export fn scratch_size(owed: u32) -> Int { Int(owed) + 1 }
+// Returns how many entries `scratch` needs in order to pay `owed`, or any smaller amount. That's
+// `owed / unit + 1`, where `unit` is the greatest common divisor of the tubes' values.
+export fn scratch_size(owed: u32, tubes: [Tube]) -> Int { search.row_size(owed, tubes) }
 
 // Returns whether `plan` would find a payout of `owed`, even if only by using a reserve.
 export fn can_pay(owed: u32, tubes: [Tube], edit scratch: [Cost]) -> Bool fails Problem {
-  size = scratch_size(owed)
-  if scratch.size < size { fail :scratch_too_small }
-  search.has_payout(tubes, edit scratch[..size])
+  if scratch.size < scratch_size(owed, tubes) { fail :scratch_too_small }
+  search.has_payout(owed, tubes, edit scratch)
 }
 
 // Plans a payout of exactly `owed`, and sets `drops[i]` to the number of coins to drop from
@@ -36,7 +36,6 @@ export fn plan(owed: u32, tubes: [Tube], edit scratch: [Cost], edit drops: [u16]
   drops.fill(0)
   if drops.size != tubes.size { fail :wrong_drops_size }
 
-  size = scratch_size(owed)
-  if scratch.size < size { fail :scratch_too_small }
-  if not search.cheapest_payout(tubes, edit scratch[..size], edit drops) { fail :no_exact_change }
+  if scratch.size < scratch_size(owed, tubes) { fail :scratch_too_small }
+  if not search.cheapest_payout(owed, tubes, edit scratch, edit drops) { fail :no_exact_change }
 }

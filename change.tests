@@ -9,18 +9,18 @@ fn reserved_tubes(stock: [(u32, u16, u16)]) -> List<Tube> {
 }
 
 // Returns just enough scratch, full of leftovers that would mislead a search that trusted them.
-fn scratch_for(owed: u32) -> List<Cost> {
-  List.filled(scratch_size(owed), Cost { reserve_coins: -7, points: -7 })
+fn scratch_for(owed: u32, tubes: [Tube]) -> List<Cost> {
+  List.filled(scratch_size(owed, tubes), Cost { reserve_coins: -7, points: -7 })
 }
 
 fn planned(owed: u32, tubes: [Tube]) -> List<u16> {
-  var scratch = scratch_for(owed), drops = List.filled(tubes.size, u16(9))
+  var scratch = scratch_for(owed, tubes), drops = List.filled(tubes.size, u16(9))
   plan(owed, tubes, edit scratch, edit drops)
   drops
 }
 
 fn is_payable(owed: u32, tubes: [Tube]) -> Bool {
-  var scratch = scratch_for(owed)
+  var scratch = scratch_for(owed, tubes)
   can_pay(owed, tubes, edit scratch)
 }
 
@@ -53,7 +53,7 @@ test "an amount that the coins can't make is refused" {
 
 test "a call that fails leaves nothing to drop" {
   tubes = tubes_of([(25, 2), (10, 2)])
-  var scratch = scratch_for(30), drops: List<u16> = [1, 1]
+  var scratch = scratch_for(30, tubes), drops: List<u16> = [1, 1]
   expect plan(30, tubes, edit scratch, edit drops) fails :no_exact_change
   expect drops == [0, 0]
 
@@ -148,8 +148,22 @@ test "before a sale, change counts as possible even if it needs a reserve" {
 }
 
 test "too little scratch is a problem of its own, and not a no" {
-  var scratch = scratch_for(20)
-  expect can_pay(25, tubes_of([(25, 1), (10, 1)]), edit scratch) fails :scratch_too_small
+  tubes = tubes_of([(25, 1), (10, 1)])
+  var scratch = scratch_for(20, tubes)
+  expect can_pay(25, tubes, edit scratch) fails :scratch_too_small
+}
+
+test "scratch is sized by the coins' common unit, whatever the stock" {
+  expect scratch_size(2000, tubes_of([(100, 9), (0, 0), (25, 0), (10, 9)])) == 401
+  expect scratch_size(2004, tubes_of([(5, 9)])) == 401
+  expect scratch_size(7, []) == 8
+}
+
+test "large coins need no more scratch than small ones" {
+  tubes = tubes_of([(2_000_000_000, 50), (1_000_000_000, 50)])
+  expect scratch_size(u32.max_value(), tubes) == 5
+  expect planned(3_000_000_000, tubes) == [1, 1]
+  expect planned(u32.max_value(), tubes) fails :no_exact_change
 }
 
 // The model lists every exact payout, and judges them one coin at a time.
@@ -200,15 +214,16 @@ fn expect_a_best_payout(owed: u32, tubes: [Tube]) {
 // Small numbers make it likely that an amount can be paid in several ways.
 type SmallTubes = List<Tube> where it.size <= 4
 
-test "a plan is as good as the best of all payouts" (drawn: SmallTubes) {
+test "a plan is as good as the best of all payouts" (drawn: SmallTubes, is_scaled: Bool) {
+  scale: u32 = if is_scaled { 5 } else { 1 }
   tubes = drawn.map(tube => Tube {
-    value: tube.value % 13,
+    value: tube.value % 13 * scale,
     count: tube.count % 20,
     reserve: tube.reserve % 6,
     is_jammed: tube.is_jammed and tube.count % 3 == 0,
   })
 
-  for owed in 0..=30 { expect_a_best_payout(u32(owed), tubes) }
+  for owed in 0..=30 * Int(scale) { expect_a_best_payout(u32(owed), tubes) }
 }
 
 test "the largest values and counts are planned like any others" (tubes: SmallTubes, owed: u8) {

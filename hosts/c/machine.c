@@ -1,8 +1,9 @@
 #include "machine.h"
 #include <assert.h>
 
-// change_scratch_size gives this number, which a static array needs at compile time.
-enum { SCRATCH_SIZE = MAX_CHANGE + 1 };
+// change_scratch_size gives this number, which a static array needs at compile time. Every coin
+// is a multiple of 5 cents.
+enum { SCRATCH_SIZE = MAX_CHANGE / 5 + 1 };
 static change_Cost scratch_cells[SCRATCH_SIZE];
 static const change_MutableCostSlice scratch = {scratch_cells, SCRATCH_SIZE};
 
