@@ -16,3 +16,6 @@ diff hosts/c/demo.expected dist/demo.out
 
 build trading
 dist/trading
+
+build limits
+dist/limits

@@ -1,13 +1,10 @@
 // Runs a simulated machine through many restocking rounds, and checks every payout. It also serves
 // the same customers with the largest coins that work, to compare the two ways.
 #include <stdio.h>
-#include <stdlib.h>
+#include "check.h"
 #include "machine.h"
 
 enum { ROUNDS = 500, CUSTOMERS_PER_ROUND = 150, TUBE_CAPACITY = 80, RESERVE = 4 };
-
-#define CHECK(condition) \
-  ((condition) ? (void)0 : (printf("FAILED at line %d: %s\n", __LINE__, #condition), exit(1)))
 
 // How many coins the operator loads. The rounds take turns, so that each tube gets to run low.
 static const uint16_t loadings[][TUBE_COUNT] = {

@@ -1,0 +1,75 @@
+// Calls the library as no real machine would: with the largest numbers, and with wrong buffers.
+#include <stdlib.h>
+#include <string.h>
+#include <time.h>
+#include "change.h"
+#include "check.h"
+
+enum { MAX_TUBES = 16 };
+
+// Plans a payout with scratch that's exactly large enough and full of junk, and checks its total.
+static void pay(const char *title, uint32_t owed, const change_Tube *tubes, size_t tube_count) {
+  change_TubeSlice slice = {tubes, tube_count};
+  size_t size = change_scratch_size(owed, slice);
+  change_MutableCostSlice scratch = {malloc(size * sizeof(change_Cost)), size};
+  CHECK(scratch.data != NULL);
+  memset(scratch.data, 0xA5, size * sizeof(change_Cost));
+
+  uint16_t drops[MAX_TUBES];
+  clock_t start = clock();
+  change_NothingOrProblem planned =
+      change_plan(owed, slice, scratch, (change_MutableU16Slice){drops, tube_count});
+  printf("%s: %.2f ms\n", title, 1000.0 * (clock() - start) / CLOCKS_PER_SEC);
+  CHECK(planned.kind == change_NothingOrProblem_ok);
+
+  uint64_t paid = 0;
+  for (size_t i = 0; i < tube_count; i++) {
+    CHECK(drops[i] <= tubes[i].count);
+    paid += (uint64_t)drops[i] * tubes[i].value;
+  }
+  CHECK(paid == owed);
+  free(scratch.data);
+}
+
+static void refuses_wrong_buffers(void) {
+  change_TubeSlice tubes = {(change_Tube[]){{.value = 5, .count = 9}}, 1};
+  change_Cost cells[3];
+  uint16_t drop = 7;
+
+  change_NothingOrProblem planned =
+      change_plan(15, tubes, (change_MutableCostSlice){cells, 3}, (change_MutableU16Slice){&drop, 1});
+  CHECK(planned.kind == change_NothingOrProblem_failed);
+  CHECK(planned.failed == change_Problem_scratch_too_small && drop == 0);
+
+  planned =
+      change_plan(10, tubes, (change_MutableCostSlice){cells, 3}, (change_MutableU16Slice){NULL, 0});
+  CHECK(planned.kind == change_NothingOrProblem_failed);
+  CHECK(planned.failed == change_Problem_wrong_drops_size);
+
+  change_BoolOrProblem answer = change_can_pay(0, tubes, (change_MutableCostSlice){NULL, 0});
+  CHECK(answer.kind == change_BoolOrProblem_failed);
+  CHECK(answer.failed == change_Problem_scratch_too_small);
+}
+
+int main(void) {
+  refuses_wrong_buffers();
+
+  change_Tube usual[] = {
+    {.value = 5, .count = 80, .reserve = 5},
+    {.value = 10, .count = 80, .reserve = 5},
+    {.value = 25, .count = 80, .reserve = 5},
+    {.value = 100, .count = 80, .reserve = 5},
+  };
+  pay("$19.95 from 4 tubes of 80", 1995, usual, 4);
+
+  static const uint32_t euros[] = {1, 2, 5, 10, 20, 50, 100, 200};
+  change_Tube many[MAX_TUBES];
+  for (int i = 0; i < MAX_TUBES; i++) {
+    many[i] = (change_Tube){.value = euros[i / 2], .count = 255, .reserve = 10};
+  }
+  pay("99.99 euros from 16 tubes of 255", 9999, many, MAX_TUBES);
+
+  // 65,535 coins of 65,537 make the largest amount.
+  change_Tube largest = {.value = 65537, .count = UINT16_MAX, .reserve = UINT16_MAX};
+  pay("The largest amount from the fullest tube", UINT32_MAX, &largest, 1);
+}
