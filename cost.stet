@@ -1,5 +1,6 @@
 // Decides which of two exact payouts is the better one.
 
+import ./rules
 import ./tube { Tube }
 
 // Every coin costs the same few points, which keeps the handful small. A coin costs more if it's
@@ -34,6 +35,9 @@ pub fn Cost.plus(self, other: Cost) -> Cost {
 
 // Returns the cost of dropping this many coins from a tube.
 pub fn of_dropping(tube: Tube, coins: u16) -> Cost {
+  claim result.reserve_coins == rules.reserve_coins_from(tube, coins)
+  claim result.points == rules.points_from(tube, coins)
+
   reserve = Int(tube.reserve)
   nearly_out = taken_below(tube, coins, reserve + nearly_out_margin)
   low = taken_below(tube, coins, reserve + low_margin) - nearly_out
