@@ -5,9 +5,9 @@
 // amounts are counted in a unit that divides every coin, such as a nickel.
 
 import ./cost { Cost, free, unpayable }
-import ./tube { Tube }
-
-type Unit = u32 where it > 0
+import ./lowest
+import ./rules
+import ./tube { Tube, Unit }
 
 // How many coins to take from one tube, and the cost of the whole payout if we do.
 data Choice { coins: u16, cost: Cost }
@@ -38,7 +38,7 @@ pub fn cheapest_payout(owed: u32, tubes: [Tube], edit row: [Cost], edit drops: [
   var left = Int(owed / unit)
   for at, tube in reverse tubes {
     fill_costs(tubes[..at], unit, edit row[..=left])
-    drops[at] = choose(tube, unit, row, left).coins
+    drops[at] = choose(tubes, at, unit, row, left).coins
     left -= Int(drops[at]) * (tube.value / unit)
   }
 
@@ -48,30 +48,75 @@ pub fn cheapest_payout(owed: u32, tubes: [Tube], edit row: [Cost], edit drops: [
 // Returns the largest amount that divides every coin's value. Empty and jammed tubes count too, so
 // that the size of the row doesn't depend on the stock.
 fn common_unit(tubes: [Tube]) -> Unit {
+  claim rules.is_common_unit(result, tubes)
+
   var divisor: u32 = 0
-  for tube in tubes { divisor = u32(Int(divisor).gcd(tube.value)) }
+  for at, tube in tubes {
+    invariant every i in 0..at { divides(divisor, tubes[i].value) }
+
+    next = u32(Int(divisor).gcd(tube.value))
+    prove every i in 0..at { divides(next, tubes[i].value) } by {
+      divides_in_turn(next, divisor, tubes[i].value)
+    }
+
+    divisor = next
+  }
+
   max(divisor, 1)
+}
+
+spec fn divides(divisor: Int, number: Int) -> Bool {
+  if divisor == 0 { number == 0 } else { number % divisor == 0 }
+}
+
+proof fn divides_in_turn(a: u32, b: u32, c: u32) {
+  require divides(a, b), divides(b, c)
+  claim divides(a, c)
+
+  if a > 0 and b > 0 { prove c == a * ((b / a) * (c / b)) }
 }
 
 // Sets each `row[amount]` to the lowest cost at which these tubes can pay that many units.
 fn fill_costs(tubes: [Tube], unit: Unit, edit row: [Cost]) {
   require row.size > 0
+  proved require rules.is_common_unit(unit, tubes), row.size <= 1 << 32
+  claim every a in 0..row.size { is_lowest(row[a], tubes, unit, a) }
 
   row.fill(unpayable)
   row[0] = free
-  for tube in tubes {
+  for at in 0..tubes.size {
+    invariant every a in 0..row.size { is_lowest(row[a], tubes[..at], unit, a) }
+
     // Going down the row, the smaller amounts don't use this tube yet, so no coin is spent twice.
-    for amount in reverse 0..row.size { row[amount] = choose(tube, unit, row, amount).cost }
+    for amount in reverse 0..row.size {
+      invariant every a in 0..amount { is_lowest(row[a], tubes[..at], unit, a) }
+      invariant every a in amount..row.size { is_lowest(row[a], tubes[..at + 1], unit, a) }
+
+      row[amount] = choose(tubes, at, unit, row, amount).cost
+    }
   }
 }
 
-// Picks this tube's best share of `amount`, given the costs of paying the rest from other tubes.
-fn choose(tube: Tube, unit: Unit, others: [Cost], amount: Size) -> Choice {
-  require amount < others.size
+// Picks the best share of `amount` for `tubes[at]`, given the costs of paying the rest from the
+// tubes before it.
+fn choose(tubes: [Tube], at: Size, unit: Unit, others: [Cost], amount: Size) -> Choice {
+  require at < tubes.size, amount < others.size
+  proved require tubes[at].value % unit == 0, amount < 1 << 32
+  proved require every a in 0..=amount { is_lowest(others[a], tubes[..at], unit, a) }
+  claim is_lowest(result.cost, tubes[..at + 1], unit, amount)
 
+  tube = tubes[at]
   worth = tube.value / unit
   var best = Choice { coins: 0, cost: others[amount] }, coins: u16 = 0, rest: Int = amount
   while coins < tube.available() and rest >= worth {
+    invariant coins <= tube.available() and 0 <= rest == amount - coins * worth
+    invariant rest + coins <= amount
+    invariant lowest.is_stored(
+      best.cost,
+      lowest.up_to(tubes[..at], tube, coins, unit, amount),
+      amount,
+    )
+
     coins += 1
     rest -= worth
     if others[rest] == unpayable { continue }
@@ -80,5 +125,10 @@ fn choose(tube: Tube, unit: Unit, others: [Cost], amount: Size) -> Choice {
     if total.is_below(best.cost) { best = Choice { coins, cost: total } }
   }
 
+  proof lowest.too_many_coins(tubes[..at], tube, coins, tube.available(), unit, amount)
   best
+}
+
+spec fn is_lowest(entry: Cost, tubes: [Tube], unit: Unit, amount: Int) -> Bool {
+  lowest.is_stored(entry, lowest.of(tubes, unit, amount), amount)
 }

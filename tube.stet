@@ -11,6 +11,9 @@ pub data Tube {
   is_jammed: Bool = false,
 }
 
+// An amount that the search counts in, such as 5 cents.
+pub type Unit = u32 where it > 0
+
 // Returns the most coins that a plan may take from this tube.
 pub fn Tube.available(self) -> u16 {
   if @is_jammed or @value == 0 { 0 } else { @count }
