@@ -2,6 +2,7 @@
 // stock counts, and passes in what it knows. The library keeps nothing between calls.
 
 import ./cost { Cost }
+import ./rules
 import ./search
 import ./tube { Tube }
 
@@ -32,6 +33,12 @@ export fn can_pay(owed: u32, tubes: [Tube], edit scratch: [Cost]) -> Bool fails 
 //
 // If a tube jams partway, update the counts, set its `is_jammed`, and plan what's still owed.
 export fn plan(owed: u32, tubes: [Tube], edit scratch: [Cost], edit drops: [u16]) fails Problem {
+  // **Exact** and **Real coins.**
+  claim if succeeds { rules.is_exact_payout(owed, tubes, drops) }
+  claim if fails {
+    every coins in drops { coins == 0 }
+  }
+
   // Firmware that overlooks a failure mustn't pay out the previous customer's change.
   drops.fill(0)
   if drops.size != tubes.size { fail :wrong_drops_size }

@@ -3,6 +3,24 @@
 
 import ./tube { Tube, Unit }
 
+// Whether `drops` pays exactly `owed`, from coins that are really there.
+pub spec fn is_exact_payout(owed: Int, tubes: [Tube], drops: [u16]) -> Bool {
+  drops.size == tubes.size
+    and every at, tube in tubes { can_drop(tube, drops[at]) }
+    and paid(tubes, drops, 0, tubes.size) == owed
+}
+
+// The value of the coins that are dropped from the tubes in `from..to`.
+pub spec fn paid(tubes: [Tube], drops: [u16], from: Int, to: Int) -> Int {
+  require 0 <= from, to <= tubes.size, drops.size == tubes.size
+
+  range_list(from, to).sum(at => drops[at] * tubes[at].value)
+}
+
+pub spec fn can_drop(tube: Tube, coins: Int) -> Bool {
+  coins == 0 or (coins <= tube.count and not tube.is_jammed and tube.value > 0)
+}
+
 // How many of the coins that are dropped come out of the tube's reserve.
 pub spec fn reserve_coins_from(tube: Tube, coins: Int) -> Int {
   max(min(tube.reserve, tube.count) - (tube.count - coins), 0)

@@ -15,9 +15,16 @@ data Choice { coins: u16, cost: Cost }
 // Returns how many costs the row needs, in order to search for a payout of `owed`.
 pub fn row_size(owed: u32, tubes: [Tube]) -> Size { Int(owed / common_unit(tubes)) + 1 }
 
+// The score of the cheapest payout of `owed`, or none if there's no payout.
+pub spec fn lowest_score(owed: u32, tubes: [Tube]) -> lowest.Score? {
+  unit = common_unit(tubes)
+  if owed % unit == 0 { lowest.of(tubes, unit, owed / unit) } else { none }
+}
+
 // Returns whether the tubes can pay exactly `owed`.
 pub fn has_payout(owed: u32, tubes: [Tube], edit row: [Cost]) -> Bool {
   require row.size >= row_size(owed, tubes)
+  claim result == (lowest_score(owed, tubes) is not none)
 
   unit = common_unit(tubes)
   if owed % unit != 0 { return false }
@@ -30,6 +37,8 @@ pub fn has_payout(owed: u32, tubes: [Tube], edit row: [Cost]) -> Bool {
 // Writes the cheapest payout to `drops`, or returns false and leaves it alone if there's none.
 pub fn cheapest_payout(owed: u32, tubes: [Tube], edit row: [Cost], edit drops: [u16]) -> Bool {
   require row.size >= row_size(owed, tubes), drops.size == tubes.size
+  claim result == (lowest_score(owed, tubes) is not none)
+  claim if result { rules.is_exact_payout(owed, tubes, drops) } else { drops == old drops }
 
   if not has_payout(owed, tubes, edit row) { return false }
 
@@ -37,12 +46,26 @@ pub fn cheapest_payout(owed: u32, tubes: [Tube], edit row: [Cost], edit drops: [
   unit = common_unit(tubes)
   var left = Int(owed / unit)
   for at, tube in reverse tubes {
+    invariant 0 <= left <= owed / unit and lowest.of(tubes[..at], unit, left) is not none
+    invariant every i in at..tubes.size { rules.can_drop(tubes[i], drops[i]) }
+    invariant left * unit + rules.paid(tubes, drops, at, tubes.size) == owed
+
     fill_costs(tubes[..at], unit, edit row[..=left])
+    spec before = drops
     drops[at] = choose(tubes, at, unit, row, left).coins
     left -= Int(drops[at]) * (tube.value / unit)
+    proof one_more_tube(tubes, before, drops, at)
+    prove drops[at] * tube.value == drops[at] * (tube.value / unit) * unit
   }
 
   true
+}
+
+proof fn one_more_tube(tubes: [Tube], before: [u16], drops: [u16], at: Int) {
+  require 0 <= at < tubes.size, before.size == tubes.size, drops.size == tubes.size
+  require every i in at + 1..tubes.size { drops[i] == before[i] }
+  claim rules.paid(tubes, drops, at, tubes.size)
+    == drops[at] * tubes[at].value + rules.paid(tubes, before, at + 1, tubes.size)
 }
 
 // Returns the largest amount that divides every coin's value. Empty and jammed tubes count too, so
@@ -104,6 +127,7 @@ fn choose(tubes: [Tube], at: Size, unit: Unit, others: [Cost], amount: Size) -> 
   proved require tubes[at].value % unit == 0, amount < 1 << 32
   proved require every a in 0..=amount { is_lowest(others[a], tubes[..at], unit, a) }
   claim is_lowest(result.cost, tubes[..at + 1], unit, amount)
+  claim leads_to_cost(result, tubes[..at], tubes[at], unit, amount)
 
   tube = tubes[at]
   worth = tube.value / unit
@@ -111,6 +135,7 @@ fn choose(tubes: [Tube], at: Size, unit: Unit, others: [Cost], amount: Size) -> 
   while coins < tube.available() and rest >= worth {
     invariant coins <= tube.available() and 0 <= rest == amount - coins * worth
     invariant rest + coins <= amount
+    invariant leads_to_cost(best, tubes[..at], tube, unit, amount)
     invariant lowest.is_stored(
       best.cost,
       lowest.up_to(tubes[..at], tube, coins, unit, amount),
@@ -127,6 +152,17 @@ fn choose(tubes: [Tube], at: Size, unit: Unit, others: [Cost], amount: Size) -> 
 
   proof lowest.too_many_coins(tubes[..at], tube, coins, tube.available(), unit, amount)
   best
+}
+
+// Whether the chosen coins, and the cheapest payout of the rest, make up the choice's cost.
+spec fn leads_to_cost(choice: Choice, others: [Tube], tube: Tube, unit: Unit, amount: Int) -> Bool {
+  if choice.cost == unpayable { return true }
+
+  rest = amount - choice.coins * (tube.value / unit)
+  of_rest = lowest.of(others, unit, rest) else return false
+  rest >= 0
+    and choice.coins <= tube.available()
+    and lowest.is_stored(choice.cost, lowest.adding(of_rest, tube, choice.coins), amount)
 }
 
 spec fn is_lowest(entry: Cost, tubes: [Tube], unit: Unit, amount: Int) -> Bool {
