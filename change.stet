@@ -20,6 +20,13 @@ export fn scratch_size(owed: u32, tubes: [Tube]) -> Int { search.row_size(owed, 
 
 // Returns whether `plan` would find a payout of `owed`, even if only by using a reserve.
 export fn can_pay(owed: u32, tubes: [Tube], edit scratch: [Cost]) -> Bool fails Problem {
+  // **A straight answer.** `plan` makes the same claim.
+  claim if scratch.size >= scratch_size(owed, tubes) {
+    succeeds and result == search.is_payable(owed, tubes)
+  } else {
+    fails :scratch_too_small
+  }
+
   if scratch.size < scratch_size(owed, tubes) { fail :scratch_too_small }
   search.has_payout(owed, tubes, edit scratch)
 }
@@ -33,11 +40,46 @@ export fn can_pay(owed: u32, tubes: [Tube], edit scratch: [Cost]) -> Bool fails 
 //
 // If a tube jams partway, update the counts, set its `is_jammed`, and plan what's still owed.
 export fn plan(owed: u32, tubes: [Tube], edit scratch: [Cost], edit drops: [u16]) fails Problem {
+  spec has_room = drops.size == tubes.size and scratch.size >= scratch_size(owed, tubes)
+
   // **Exact** and **Real coins.**
   claim if succeeds { rules.is_exact_payout(owed, tubes, drops) }
   claim if fails {
     every coins in drops { coins == 0 }
   }
+
+  // **No missed payout**, and **Scarce coins**: no exact payout has a better score.
+  claim every other: List<u16> {
+    if has_room and rules.is_exact_payout(owed, tubes, other) {
+      succeeds and rules.is_as_good(tubes, drops, other)
+    }
+  } by {
+    search.no_payout_is_cheaper(owed, tubes, other)
+  }
+
+  // **Reserves.**
+  claim every other: List<u16> {
+    if has_room
+        and rules.is_exact_payout(owed, tubes, other)
+        and rules.spares_reserves(tubes, other) {
+      rules.spares_reserves(tubes, drops)
+    }
+  } by {
+    search.no_payout_is_cheaper(owed, tubes, other)
+    rules.no_reserve_coins(tubes, other)
+    rules.no_reserve_coins(tubes, drops)
+  }
+
+  // Each failure has just the one cause.
+  claim (fails :wrong_drops_size) == (drops.size != tubes.size)
+  claim if has_room {
+    succeeds or fails :no_exact_change
+  } else {
+    not fails :no_exact_change and fails
+  }
+
+  // **A straight answer.** `can_pay` makes the same claim.
+  claim if has_room { succeeds == search.is_payable(owed, tubes) }
 
   // Firmware that overlooks a failure mustn't pay out the previous customer's change.
   drops.fill(0)

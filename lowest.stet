@@ -2,11 +2,8 @@
 // proofs use this.
 
 import ./cost { Cost, unpayable }
-import ./rules
+import ./rules { Score, is_at_most }
 import ./tube { Tube, Unit }
-
-// A Cost whose numbers have no limit.
-pub spec data Score { reserve_coins: Int, points: Int }
 
 // The lowest score at which the tubes can pay `amount` units, or none if they can't.
 pub spec fn of(tubes: [Tube], unit: Unit, amount: Int) -> Score? {
@@ -42,8 +39,8 @@ pub spec fn adding(score: Score, tube: Tube, coins: Int) -> Score {
   }
 }
 
-pub spec fn is_at_most(a: Score, b: Score) -> Bool {
-  a.reserve_coins < b.reserve_coins or (a.reserve_coins == b.reserve_coins and a.points <= b.points)
+pub spec fn sum(a: Score, b: Score) -> Score {
+  Score { reserve_coins: a.reserve_coins + b.reserve_coins, points: a.points + b.points }
 }
 
 // Whether an entry of the search's row stands for this score. A payout has no more coins than
@@ -70,4 +67,53 @@ pub proof fn too_many_coins(
   claim up_to(others, tube, most, unit, amount) == up_to(others, tube, coins, unit, amount)
 
   if coins < most { too_many_coins(others, tube, coins, most - 1, unit, amount) }
+}
+
+pub spec fn units_paid(tubes: [Tube], drops: [u16], count: Int, unit: Unit) -> Int {
+  require count <= tubes.size, drops.size == tubes.size
+
+  range_list(0, count).sum(at => drops[at] * (tubes[at].value / unit))
+}
+
+// The recurrence misses no payout: whatever the first `count` tubes pay, it finds one as cheap.
+pub proof fn misses_nothing(tubes: [Tube], drops: [u16], count: Int, unit: Unit) {
+  require 0 <= count <= tubes.size, drops.size == tubes.size, rules.is_common_unit(unit, tubes)
+  require every at, tube in tubes { rules.can_drop(tube, drops[at]) }
+
+  spec amount = units_paid(tubes, drops, count, unit)
+  claim amount >= 0 and amount * unit == rules.paid(tubes, drops, 0, count)
+  claim of(tubes[..count], unit, amount) is some(found)
+    and is_at_most(found, rules.score(tubes, drops, 0, count))
+
+  if count > 0 {
+    at = count - 1
+    tube = tubes[at]
+    prove units_paid(tubes, drops, at, unit) == amount - drops[at] * (tube.value / unit)
+    prove drops[at] * tube.value == drops[at] * (tube.value / unit) * unit
+    prove rules.paid(tubes, drops, 0, count)
+      == rules.paid(tubes, drops, 0, at) + drops[at] * tube.value
+    misses_nothing(tubes, drops, at, unit)
+    prove rules.score(tubes, drops, 0, count)
+      == adding(rules.score(tubes, drops, 0, at), tube, drops[at])
+    tries_each_share(tubes[..at], tube, drops[at], tube.available(), unit, amount)
+  }
+}
+
+proof fn tries_each_share(
+  others: [Tube],
+  tube: Tube,
+  coins: Int,
+  most: Int,
+  unit: Unit,
+  amount: Int,
+) {
+  require 0 <= coins <= most, coins * (tube.value / unit) <= amount
+  claim if of(others, unit, amount - coins * (tube.value / unit)) is some(of_rest) {
+    up_to(others, tube, most, unit, amount) is some(found)
+      and is_at_most(found, adding(of_rest, tube, coins))
+  }
+
+  if coins < most {
+    tries_each_share(others, tube, coins, most - 1, unit, amount)
+  }
 }

@@ -21,6 +21,37 @@ pub spec fn can_drop(tube: Tube, coins: Int) -> Bool {
   coins == 0 or (coins <= tube.count and not tube.is_jammed and tube.value > 0)
 }
 
+// Whether a payout takes nothing out of any reserve.
+pub spec fn spares_reserves(tubes: [Tube], drops: [u16]) -> Bool {
+  require drops.size == tubes.size
+
+  every at, tube in tubes { drops[at] == 0 or tube.count - drops[at] >= tube.reserve }
+}
+
+// Whether `drops` takes fewer coins out of reserves than `other`, or as many and no more points.
+pub spec fn is_as_good(tubes: [Tube], drops: [u16], other: [u16]) -> Bool {
+  require drops.size == tubes.size, other.size == tubes.size
+
+  is_at_most(score(tubes, drops, 0, tubes.size), score(tubes, other, 0, tubes.size))
+}
+
+// A Cost whose numbers have no limit.
+pub spec data Score { reserve_coins: Int, points: Int }
+
+pub spec fn is_at_most(a: Score, b: Score) -> Bool {
+  a.reserve_coins < b.reserve_coins or (a.reserve_coins == b.reserve_coins and a.points <= b.points)
+}
+
+// The score of the coins that are dropped from the tubes in `from..to`.
+pub spec fn score(tubes: [Tube], drops: [u16], from: Int, to: Int) -> Score {
+  require 0 <= from, to <= tubes.size, drops.size == tubes.size
+
+  Score {
+    reserve_coins: range_list(from, to).sum(at => reserve_coins_from(tubes[at], drops[at])),
+    points: range_list(from, to).sum(at => points_from(tubes[at], drops[at])),
+  }
+}
+
 // How many of the coins that are dropped come out of the tube's reserve.
 pub spec fn reserve_coins_from(tube: Tube, coins: Int) -> Int {
   max(min(tube.reserve, tube.count) - (tube.count - coins), 0)
@@ -38,4 +69,10 @@ pub spec fn points_from(tube: Tube, coins: Int) -> Int {
 // Whether every coin is worth a whole number of `unit`.
 pub spec fn is_common_unit(unit: Unit, tubes: [Tube]) -> Bool {
   every tube in tubes { tube.value % unit == 0 }
+}
+
+pub proof fn no_reserve_coins(tubes: [Tube], drops: [u16]) {
+  require drops.size == tubes.size, every at, tube in tubes { can_drop(tube, drops[at]) }
+  claim score(tubes, drops, 0, tubes.size).reserve_coins >= 0
+  claim spares_reserves(tubes, drops) == (score(tubes, drops, 0, tubes.size).reserve_coins == 0)
 }

@@ -16,15 +16,27 @@ data Choice { coins: u16, cost: Cost }
 pub fn row_size(owed: u32, tubes: [Tube]) -> Size { Int(owed / common_unit(tubes)) + 1 }
 
 // The score of the cheapest payout of `owed`, or none if there's no payout.
-pub spec fn lowest_score(owed: u32, tubes: [Tube]) -> lowest.Score? {
+pub spec fn lowest_score(owed: u32, tubes: [Tube]) -> rules.Score? {
   unit = common_unit(tubes)
   if owed % unit == 0 { lowest.of(tubes, unit, owed / unit) } else { none }
+}
+
+pub spec fn is_payable(owed: u32, tubes: [Tube]) -> Bool { lowest_score(owed, tubes) is not none }
+
+pub proof fn no_payout_is_cheaper(owed: u32, tubes: [Tube], drops: [u16]) {
+  require rules.is_exact_payout(owed, tubes, drops)
+  claim lowest_score(owed, tubes) is some(found)
+    and rules.is_at_most(found, rules.score(tubes, drops, 0, tubes.size))
+
+  unit = common_unit(tubes)
+  lowest.misses_nothing(tubes, drops, tubes.size, unit)
+  prove owed / unit == lowest.units_paid(tubes, drops, tubes.size, unit) and owed % unit == 0
 }
 
 // Returns whether the tubes can pay exactly `owed`.
 pub fn has_payout(owed: u32, tubes: [Tube], edit row: [Cost]) -> Bool {
   require row.size >= row_size(owed, tubes)
-  claim result == (lowest_score(owed, tubes) is not none)
+  claim result == is_payable(owed, tubes)
 
   unit = common_unit(tubes)
   if owed % unit != 0 { return false }
@@ -37,8 +49,11 @@ pub fn has_payout(owed: u32, tubes: [Tube], edit row: [Cost]) -> Bool {
 // Writes the cheapest payout to `drops`, or returns false and leaves it alone if there's none.
 pub fn cheapest_payout(owed: u32, tubes: [Tube], edit row: [Cost], edit drops: [u16]) -> Bool {
   require row.size >= row_size(owed, tubes), drops.size == tubes.size
-  claim result == (lowest_score(owed, tubes) is not none)
+  claim result == is_payable(owed, tubes)
   claim if result { rules.is_exact_payout(owed, tubes, drops) } else { drops == old drops }
+  claim if result {
+    lowest_score(owed, tubes) == some(rules.score(tubes, drops, 0, tubes.size))
+  }
 
   if not has_payout(owed, tubes, edit row) { return false }
 
@@ -46,7 +61,10 @@ pub fn cheapest_payout(owed: u32, tubes: [Tube], edit row: [Cost], edit drops: [
   unit = common_unit(tubes)
   var left = Int(owed / unit)
   for at, tube in reverse tubes {
-    invariant 0 <= left <= owed / unit and lowest.of(tubes[..at], unit, left) is not none
+    invariant 0 <= left <= owed / unit
+    invariant lowest.of(tubes[..at], unit, left) is some(to_come)
+      and lowest_score(owed, tubes)
+        == some(lowest.sum(to_come, rules.score(tubes, drops, at, tubes.size)))
     invariant every i in at..tubes.size { rules.can_drop(tubes[i], drops[i]) }
     invariant left * unit + rules.paid(tubes, drops, at, tubes.size) == owed
 
@@ -62,10 +80,18 @@ pub fn cheapest_payout(owed: u32, tubes: [Tube], edit row: [Cost], edit drops: [
 }
 
 proof fn one_more_tube(tubes: [Tube], before: [u16], drops: [u16], at: Int) {
+  decreases tubes.size - at
   require 0 <= at < tubes.size, before.size == tubes.size, drops.size == tubes.size
   require every i in at + 1..tubes.size { drops[i] == before[i] }
   claim rules.paid(tubes, drops, at, tubes.size)
     == drops[at] * tubes[at].value + rules.paid(tubes, before, at + 1, tubes.size)
+  claim rules.score(tubes, drops, at, tubes.size)
+    == lowest.adding(rules.score(tubes, before, at + 1, tubes.size), tubes[at], drops[at])
+
+  if at + 1 < tubes.size {
+    one_more_tube(tubes, before, drops, at + 1)
+    one_more_tube(tubes, before, before, at + 1)
+  }
 }
 
 // Returns the largest amount that divides every coin's value. Empty and jammed tubes count too, so
