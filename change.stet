@@ -70,6 +70,21 @@ export fn plan(owed: u32, tubes: [Tube], edit scratch: [Cost], edit drops: [u16]
     rules.no_reserve_coins(tubes, drops)
   }
 
+  // Sparing low tubes never makes the handful more than 4.5 times what it could have been.
+  claim every other: List<u16> {
+    if has_room
+        and rules.is_exact_payout(owed, tubes, other)
+        and rules.spares_reserves(tubes, other) {
+      2 * drops.sum() <= 9 * other.sum()
+    }
+  } by {
+    search.no_payout_is_cheaper(owed, tubes, other)
+    rules.no_reserve_coins(tubes, other)
+    rules.no_reserve_coins(tubes, drops)
+    rules.points_follow_coins(tubes, other, tubes.size)
+    rules.points_follow_coins(tubes, drops, tubes.size)
+  }
+
   // Each failure has just the one cause.
   claim (fails :wrong_drops_size) == (drops.size != tubes.size)
   claim if has_room {

@@ -59,6 +59,8 @@ pub spec fn reserve_coins_from(tube: Tube, coins: Int) -> Int {
 
 // The points for the coins that are dropped, counted one coin at a time.
 pub spec fn points_from(tube: Tube, coins: Int) -> Int {
+  claim if coins >= 0 { 2 * coins <= result <= 9 * coins }
+
   if coins <= 0 { return 0 }
 
   // How many coins were above the reserve, just before the last one dropped.
@@ -75,4 +77,11 @@ pub proof fn no_reserve_coins(tubes: [Tube], drops: [u16]) {
   require drops.size == tubes.size, every at, tube in tubes { can_drop(tube, drops[at]) }
   claim score(tubes, drops, 0, tubes.size).reserve_coins >= 0
   claim spares_reserves(tubes, drops) == (score(tubes, drops, 0, tubes.size).reserve_coins == 0)
+}
+
+pub proof fn points_follow_coins(tubes: [Tube], drops: [u16], count: Int) {
+  require drops.size == tubes.size, 0 <= count <= tubes.size
+  claim 2 * drops[..count].sum() <= score(tubes, drops, 0, count).points <= 9 * drops[..count].sum()
+
+  if count > 0 { points_follow_coins(tubes, drops, count - 1) }
 }
