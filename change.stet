@@ -1,10 +1,14 @@
 // Plans exact change for a vending machine. The firmware keeps the sensors, the motors and the
 // stock counts, and passes in what it knows. The library keeps nothing between calls.
 
+// A panic or a hang would stop the machine with the customer's money inside.
+must not panic
+must terminate
+
 import ./cost { Cost }
 import ./rules
 import ./search
-import ./tube { Tube }
+import ./tube { Tube, Unit }
 
 pub type Problem =
   // No combination of the coins on hand makes the amount.
@@ -16,10 +20,24 @@ pub type Problem =
 
 // Returns how many entries `scratch` needs in order to pay `owed`, or any smaller amount. That's
 // `owed / unit + 1`, where `unit` is the greatest common divisor of the tubes' values.
-export fn scratch_size(owed: u32, tubes: [Tube]) -> Int { search.row_size(owed, tubes) }
+export fn scratch_size(owed: u32, tubes: [Tube]) -> Int {
+  claim never allocates
+
+  // The other exports promise nothing without this much scratch, so it mustn't be inflated.
+  claim 1 <= result <= owed + 1
+  claim every unit: Unit {
+    if rules.is_common_unit(unit, tubes) and tubes.any(tube => tube.value > 0) {
+      result <= owed / unit + 1
+    }
+  }
+
+  search.row_size(owed, tubes)
+}
 
 // Returns whether `plan` would find a payout of `owed`, even if only by using a reserve.
 export fn can_pay(owed: u32, tubes: [Tube], edit scratch: [Cost]) -> Bool fails Problem {
+  claim never allocates
+
   // **A straight answer.** `plan` makes the same claim.
   claim if scratch.size >= scratch_size(owed, tubes) {
     succeeds and result == search.is_payable(owed, tubes)
@@ -40,6 +58,8 @@ export fn can_pay(owed: u32, tubes: [Tube], edit scratch: [Cost]) -> Bool fails 
 //
 // If a tube jams partway, update the counts, set its `is_jammed`, and plan what's still owed.
 export fn plan(owed: u32, tubes: [Tube], edit scratch: [Cost], edit drops: [u16]) fails Problem {
+  claim never allocates
+
   spec has_room = drops.size == tubes.size and scratch.size >= scratch_size(owed, tubes)
 
   // **Exact** and **Real coins.**

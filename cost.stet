@@ -30,7 +30,14 @@ pub fn Cost.is_below(self, other: Cost) -> Bool {
 }
 
 pub fn Cost.plus(self, other: Cost) -> Cost {
+  proved require @is_modest(), other.is_modest()
+
   Cost { reserve_coins: @reserve_coins + other.reserve_coins, points: @points + other.points }
+}
+
+// Far above the cost of any payout, and far below an overflow.
+pub spec fn Cost.is_modest(self) -> Bool {
+  0 <= @reserve_coins <= 1 << 40 and 0 <= @points <= 1 << 40
 }
 
 // Returns the cost of dropping this many coins from a tube.
@@ -50,7 +57,7 @@ pub fn of_dropping(tube: Tube, coins: u16) -> Cost {
 }
 
 // Returns how many of the dropped coins leave the tube with fewer than `level`.
-fn taken_below(tube: Tube, coins: u16, level: Int) -> Int {
+fn taken_below(tube: Tube, coins: u16, level: Size) -> Int {
   above_level = max(Int(tube.count) - level, 0)
   max(Int(coins) - above_level, 0)
 }

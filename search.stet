@@ -98,10 +98,16 @@ proof fn one_more_tube(tubes: [Tube], before: [u16], drops: [u16], at: Int) {
 // that the size of the row doesn't depend on the stock.
 fn common_unit(tubes: [Tube]) -> Unit {
   claim rules.is_common_unit(result, tubes)
+  claim every unit: Unit {
+    if rules.is_common_unit(unit, tubes) and tubes.any(tube => tube.value > 0) { unit <= result }
+  }
 
   var divisor: u32 = 0
   for at, tube in tubes {
     invariant every i in 0..at { divides(divisor, tubes[i].value) }
+    invariant every unit: Unit {
+      if rules.is_common_unit(unit, tubes) { divisor % unit == 0 }
+    }
 
     next = u32(Int(divisor).gcd(tube.value))
     prove every i in 0..at { divides(next, tubes[i].value) } by {
