@@ -85,7 +85,6 @@ export fn plan(owed: u32, tubes: [Tube], edit scratch: [Cost], edit drops: [u16]
       rules.spares_reserves(tubes, drops)
     }
   } by {
-    search.no_payout_is_cheaper(owed, tubes, other)
     rules.no_reserve_coins(tubes, other)
     rules.no_reserve_coins(tubes, drops)
   }
@@ -98,9 +97,6 @@ export fn plan(owed: u32, tubes: [Tube], edit scratch: [Cost], edit drops: [u16]
       2 * drops.sum() <= 9 * other.sum()
     }
   } by {
-    search.no_payout_is_cheaper(owed, tubes, other)
-    rules.no_reserve_coins(tubes, other)
-    rules.no_reserve_coins(tubes, drops)
     rules.points_follow_coins(tubes, other, tubes.size)
     rules.points_follow_coins(tubes, drops, tubes.size)
   }

@@ -30,7 +30,6 @@ pub proof fn no_payout_is_cheaper(owed: u32, tubes: [Tube], drops: [u16]) {
 
   unit = common_unit(tubes)
   lowest.misses_nothing(tubes, drops, tubes.size, unit)
-  prove owed / unit == lowest.units_paid(tubes, drops, tubes.size, unit) and owed % unit == 0
 }
 
 // Returns whether the tubes can pay exactly `owed`.
@@ -73,7 +72,6 @@ pub fn cheapest_payout(owed: u32, tubes: [Tube], edit row: [Cost], edit drops: [
     drops[at] = choose(tubes, at, unit, row, left).coins
     left -= Int(drops[at]) * (tube.value / unit)
     proof one_more_tube(tubes, before, drops, at)
-    prove drops[at] * tube.value == drops[at] * (tube.value / unit) * unit
   }
 
   true
@@ -109,12 +107,7 @@ fn common_unit(tubes: [Tube]) -> Unit {
       if rules.is_common_unit(unit, tubes) { divisor % unit == 0 }
     }
 
-    next = u32(Int(divisor).gcd(tube.value))
-    prove every i in 0..at { divides(next, tubes[i].value) } by {
-      divides_in_turn(next, divisor, tubes[i].value)
-    }
-
-    divisor = next
+    divisor = u32(Int(divisor).gcd(tube.value))
   }
 
   max(divisor, 1)
@@ -122,13 +115,6 @@ fn common_unit(tubes: [Tube]) -> Unit {
 
 spec fn divides(divisor: Int, number: Int) -> Bool {
   if divisor == 0 { number == 0 } else { number % divisor == 0 }
-}
-
-proof fn divides_in_turn(a: u32, b: u32, c: u32) {
-  require divides(a, b), divides(b, c)
-  claim divides(a, c)
-
-  if a > 0 and b > 0 { prove c == a * ((b / a) * (c / b)) }
 }
 
 // Sets each `row[amount]` to the lowest cost at which these tubes can pay that many units.
@@ -140,11 +126,11 @@ fn fill_costs(tubes: [Tube], unit: Unit, edit row: [Cost]) {
   row.fill(unpayable)
   row[0] = free
   for at in 0..tubes.size {
-    invariant every a in 0..row.size { is_lowest(row[a], tubes[..at], unit, a) }
-
-    // Going down the row, the smaller amounts don't use this tube yet, so no coin is spent twice.
     for amount in reverse 0..row.size {
+      // Going down the row, the smaller amounts don't use this tube yet, so no coin is spent twice.
       invariant every a in 0..amount { is_lowest(row[a], tubes[..at], unit, a) }
+
+      // The larger ones already do.
       invariant every a in amount..row.size { is_lowest(row[a], tubes[..at + 1], unit, a) }
 
       row[amount] = choose(tubes, at, unit, row, amount).cost
@@ -166,8 +152,6 @@ fn choose(tubes: [Tube], at: Size, unit: Unit, others: [Cost], amount: Size) -> 
   var best = Choice { coins: 0, cost: others[amount] }, coins: u16 = 0, rest: Int = amount
   while coins < tube.available() and rest >= worth {
     invariant coins <= tube.available() and 0 <= rest == amount - coins * worth
-    invariant rest + coins <= amount
-    invariant leads_to_cost(best, tubes[..at], tube, unit, amount)
     invariant lowest.is_stored(
       best.cost,
       lowest.up_to(tubes[..at], tube, coins, unit, amount),
