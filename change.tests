@@ -206,6 +206,9 @@ fn expect_a_best_payout(owed: u32, tubes: [Tube]) {
     drops = planned(owed, tubes)
     expect payouts.has(drops)
     expect model_cost(tubes, drops) == model_cost(tubes, best)
+
+    // The model lists payouts in the order that breaks ties.
+    expect drops == best
   } else {
     expect planned(owed, tubes) fails :no_exact_change
   }
