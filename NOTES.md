@@ -4,6 +4,10 @@
 - **What should happen when a jam leaves a remainder that can't be paid exactly?** The spec only
   speaks of exact change, so the library refuses, and doesn't offer a near amount. The firmware has
   to settle the rest, as credit or a refund.
+- **Should a reserve be kept even at the price of a fistful?** The spec says that it's never touched
+  if that can be avoided, so $2 comes out as forty nickels if only they are above their reserve.
+- **Which processor is the firmware for?** The toolchain builds C libraries for 64-bit processors,
+  and not for 32-bit microcontrollers.
 
 ## Rules that must always hold
 1. **Exact.** I get exactly the change that I'm owed, or I'm told that it can't be paid.
@@ -13,3 +17,14 @@
 5. **Scarce coins.** A tube that's running low is spared, but not at the price of a fistful.
 6. **A straight answer.** What I'm told before the sale is what happens after it, if the tubes
    haven't changed.
+
+## Other rules
+- A reserve never blocks a sale: change counts as possible even if it needs reserve coins.
+- A tube that's already below its reserve is all reserve. Leaving it untouched counts as leaving its
+  reserve alone.
+- Tubes may come in any order, and several may hold the same coin. A value of 0 is a slot with no
+  tube, and is never used.
+- Of two equally good payouts, the one with fewer coins from the last tube wins, then from the tube
+  before that, and so on.
+- Owing nothing always succeeds, and drops nothing.
+- Amounts and values are 32-bit, in any one unit. Counts and reserves are 16-bit.

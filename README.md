@@ -1,4 +1,81 @@
 # change
 
 A library for vending machine firmware in C. It plans exact change from the coins on hand, and goes
-easy on the tubes that are running low.
+easy on the tubes that are running low. It keeps no state, and needs no heap, under 2 KB of stack,
+and nothing from the C library but `memset`. It builds for 64-bit x86 and Arm processors.
+
+## Using it
+Put this in vend.c:
+```c
+#include <stdio.h>
+#include "change.h"
+
+int main(void) {
+  change_Tube tubes[3] = {
+    {.value = 5, .count = 0, .reserve = 4},
+    {.value = 10, .count = 20, .reserve = 4},
+    {.value = 25, .count = 80, .reserve = 4},
+  };
+  static change_Cost scratch[500 / 5 + 1];  // Enough for $5, in coins that are multiples of 5 cents.
+  uint16_t drops[3];
+
+  change_NothingOrProblem planned = change_plan(30, (change_TubeSlice){tubes, 3},
+      (change_MutableCostSlice){scratch, 500 / 5 + 1}, (change_MutableU16Slice){drops, 3});
+  if (planned.kind == change_NothingOrProblem_failed) return 1;  // planned.failed says why.
+  printf("%d nickels, %d dimes, %d quarters\n", drops[0], drops[1], drops[2]);
+}
+```
+```sh
+stet release change.stet --lib c --freestanding -o dist/c
+cc -O2 -iquote dist/c vend.c dist/c/change_rt.c dist/c/libchange.a -o dist/vend
+dist/vend   # 0 nickels, 3 dimes, 0 quarters
+```
+
+| Call | What it does |
+|-|-|
+| `change_can_pay(owed, tubes, scratch)` | Says before a sale whether exact change is possible. The answer is in `.ok`, if `.kind` is `change_BoolOrProblem_ok`. |
+| `change_plan(owed, tubes, scratch, drops)` | Fills in how many coins to drop from each tube. It fails with `no_exact_change`, `scratch_too_small` or `wrong_drops_size`. |
+| `change_scratch_size(owed, tubes)` | Says how many 16-byte entries `scratch` needs: `owed / unit + 1`, where `unit` is the greatest common divisor of the coins' values. |
+
+**After a jam,** update the counts, set that tube's `is_jammed`, and plan what's still owed.
+[hosts/c/machine.c](hosts/c/machine.c) does that with simulated motors, and is the place to start
+from. `sh test/hosts.sh` builds it and runs the C tests, and then `dist/demo` shows a few sales.
+
+The buffers of one call mustn't overlap, and calls that run at the same time each need their own
+`scratch` and `drops`.
+
+## How it chooses
+Of all the exact payouts, it picks one that takes the fewest coins out of reserves, which is none if
+it can. Among those, it picks one with the fewest points. Each coin scores by how many coins its
+tube has above its reserve, just before it drops:
+
+| Coins above the reserve | Points | So |
+|-|-|-|
+| More than 10 | 2 | well stocked tubes pay with the fewest coins |
+| 4 to 10 | 5 | a dime gives way to two nickels |
+| 3 or fewer | 9 | a dollar gives way to four quarters, but a quarter doesn't to five nickels |
+
+In [a simulation](hosts/c/trading.c) of 75,000 customers, that emptied a tube 43 times and lost 43
+sales, at 2.40 coins a sale. Paying with the largest coins that work emptied one 1,662 times and lost
+64 sales, at 2.28 coins. The gain in sales depends on the loading, and for some there's a small loss.
+
+On a desktop processor, planning $19.95 from four tubes of 80 takes under a millisecond, and €99.99
+from sixteen tubes of 255 under 0.2 s. The time grows with the amount, with the coins in a tube, and
+with the square of the number of tubes: $500 from four tubes of 65,535, pennies included, takes 5 s.
+
+## What's proved
+These hold for any amount and any tubes, when `scratch` and `drops` have the sizes above:
+- A plan adds up to exactly what's owed. It takes no more coins than a tube holds, and none from a
+  jammed tube.
+- If any combination of the coins works, there's a plan.
+- A plan leaves every reserve alone if any payout could. It then has at most 4.5 times as many coins
+  as the smallest such payout.
+- No exact payout is better than the plan, by the rule under "How it chooses".
+- `change_can_pay` says yes exactly when `change_plan` would succeed.
+
+With other sizes the call fails and says which was wrong, and a plan that fails leaves `drops` all
+zeros. Every call returns, without a panic or an allocation. `change_scratch_size` never asks for
+more than its formula.
+
+Only tested: which of two equally good payouts is picked, whether the points are a good policy, and
+all of the C, including the recovery from a jam. The library can't know if the counts are wrong.

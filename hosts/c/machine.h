@@ -26,6 +26,7 @@ bool machine_can_pay(const Machine *machine, uint32_t owed);
 
 // Drops `owed` cents in change, and keeps the stock counts up to date. It works around jams, and
 // leaves something unpaid only if the tubes that still work can't make that amount.
+// `owed` must be at most MAX_CHANGE.
 Payout machine_pay(Machine *machine, uint32_t owed);
 
 #endif
