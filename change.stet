@@ -26,9 +26,7 @@ export fn scratch_size(owed: u32, tubes: [Tube]) -> Int {
   // The other exports promise nothing without this much scratch, so it mustn't be inflated.
   claim 1 <= result <= owed + 1
   claim every unit: Unit {
-    if rules.is_common_unit(unit, tubes) and tubes.any(tube => tube.value > 0) {
-      result <= owed / unit + 1
-    }
+    if rules.is_common_unit(unit, tubes) { result <= owed / unit + 1 }
   }
 
   search.row_size(owed, tubes)

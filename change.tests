@@ -156,7 +156,14 @@ test "too little scratch is a problem of its own, and not a no" {
 test "scratch is sized by the coins' common unit, whatever the stock" {
   expect scratch_size(2000, tubes_of([(100, 9), (0, 0), (25, 0), (10, 9)])) == 401
   expect scratch_size(2004, tubes_of([(5, 9)])) == 401
-  expect scratch_size(7, []) == 8
+}
+
+test "with every tube taken out, the usual scratch is enough to be told no" {
+  var scratch = scratch_for(2000, tubes_of([(5, 9), (10, 9)])), drops: List<u16> = [1, 1]
+  no_tubes = tubes_of([(0, 0), (0, 0)])
+  expect not can_pay(2000, no_tubes, edit scratch)
+  expect plan(2000, no_tubes, edit scratch, edit drops) fails :no_exact_change
+  expect scratch_size(7, []) == 1
 }
 
 test "large coins need no more scratch than small ones" {

@@ -75,7 +75,7 @@ pub fn cheapest_payout(owed: u32, tubes: [Tube], edit row: [Cost], edit drops: [
 fn common_unit(tubes: [Tube]) -> Unit {
   claim rules.is_common_unit(result, tubes)
   claim every unit: Unit {
-    if rules.is_common_unit(unit, tubes) and tubes.any(tube => tube.value > 0) { unit <= result }
+    if rules.is_common_unit(unit, tubes) { unit <= result }
   }
 
   var divisor: u32 = 0
@@ -88,7 +88,8 @@ fn common_unit(tubes: [Tube]) -> Unit {
     divisor = u32(Int(divisor).gcd(tube.value))
   }
 
-  max(divisor, 1)
+  // With no tubes any unit will do, and the largest needs the least scratch.
+  if divisor == 0 { u32.max_value() } else { divisor }
 }
 
 // Sets each `row[amount]` to the lowest cost at which these tubes can pay that many units.

@@ -32,6 +32,7 @@ int main(void) {
   serve("No nickels", stocked(0, 60, 60, 60), 15);
   serve("Dimes running low", stocked(60, 12, 60, 60), 35);
   serve("Quarters at their reserve", stocked(60, 60, 5, 60), 50);
+  serve("Every tube taken out", (Machine){0}, 500);
 
   Machine sticky = stocked(60, 60, 60, 60);
   sticky.jams_on_try[QUARTERS] = 2;
