@@ -17,6 +17,8 @@
 5. **Scarce coins.** A tube that's running low is spared, but not at the price of a fistful.
 6. **A straight answer.** What I'm told before the sale is what happens after it, if the tubes
    haven't changed.
+7. **Sized once.** Scratch for the most change that I give is enough for any smaller amount, whatever
+   the stock, and whichever tubes are jammed or taken out.
 
 ## Other rules
 - A reserve never blocks a sale: change counts as possible even if it needs reserve coins.

@@ -19,7 +19,8 @@ pub type Problem =
   | wrong_drops_size
 
 // Returns how many entries `scratch` needs in order to pay `owed`, or any smaller amount. That's
-// `owed / unit + 1`, where `unit` is the greatest common divisor of the tubes' values.
+// `owed / unit + 1`, where `unit` is the greatest common divisor of the tubes' values. It stays
+// enough as the stock changes, and as tubes jam or are taken out.
 export fn scratch_size(owed: u32, tubes: [Tube]) -> Int {
   claim never allocates
 
@@ -29,7 +30,23 @@ export fn scratch_size(owed: u32, tubes: [Tube]) -> Int {
     if rules.is_common_unit(unit, tubes) { result <= owed / unit + 1 }
   }
 
+  // Together with that, this makes the formula exact.
+  claim any unit: Unit {
+    rules.is_common_unit(unit, tubes) and result == owed / unit + 1
+  }
+
   search.row_size(owed, tubes)
+}
+
+// **Sized once.** Scratch for the most change from the tubes that were fitted is enough for any
+// smaller amount, from any tubes that hold no new kind of coin.
+pub proof fn scratch_is_sized_once(most: u32, fitted: [Tube], owed: u32, tubes: [Tube]) {
+  require owed <= most
+  require every tube in tubes {
+    tube.value == 0 or any other in fitted { other.value == tube.value }
+  }
+
+  claim scratch_size(owed, tubes) <= scratch_size(most, fitted)
 }
 
 // Returns whether `plan` would find a payout of `owed`, even if only by using a reserve.

@@ -158,6 +158,21 @@ test "scratch is sized by the coins' common unit, whatever the stock" {
   expect scratch_size(2004, tubes_of([(5, 9)])) == 401
 }
 
+test "scratch that's sized once serves every smaller amount, as the tubes empty" {
+  var tubes = reserved_tubes([(5, 30, 4), (10, 30, 4), (25, 30, 4), (100, 5, 4)])
+  var scratch = scratch_for(200, tubes), drops = List.filled(tubes.size, u16(0))
+  for owed in reverse u32(0)..=200 {
+    if not can_pay(owed, tubes, edit scratch) {
+      expect not is_payable(owed, tubes)
+      continue
+    }
+
+    plan(owed, tubes, edit scratch, edit drops)
+    expect drops == planned(owed, tubes)
+    for at, coins in drops { tubes[at].count -= coins }
+  }
+}
+
 test "with every tube taken out, the usual scratch is enough to be told no" {
   var scratch = scratch_for(2000, tubes_of([(5, 9), (10, 9)])), drops: List<u16> = [1, 1]
   no_tubes = tubes_of([(0, 0), (0, 0)])
