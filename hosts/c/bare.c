@@ -1,0 +1,31 @@
+// Firmware with no C library, which brings only its own memset. test/bare.sh links it and never
+// runs it, so if the library comes to need anything more, the linker names it.
+#include "change.h"
+
+_Static_assert(sizeof(change_Cost) == 16, "README.md gives the size of a scratch entry");
+
+// A release defines these only for calls that always return. They leave out the header's wrappers,
+// which are inlined in `reset`, so test/bare.sh holds its frame to the rest of the 2 KB.
+enum { LIBRARY_STACK = 2048 - CALLER_STACK };
+_Static_assert(change_stet_finishes_scratch_size < LIBRARY_STACK, "README.md promises under 2 KB");
+_Static_assert(change_stet_finishes_can_pay < LIBRARY_STACK, "README.md promises under 2 KB");
+_Static_assert(change_stet_finishes_plan < LIBRARY_STACK, "README.md promises under 2 KB");
+
+void *memset(void *to, int byte, size_t size) {
+  // Without volatile, the compiler could turn this loop into a call of memset.
+  for (volatile unsigned char *at = to; size > 0; size--) *at++ = (unsigned char)byte;
+  return to;
+}
+
+// These are public, so that the compiler can't work out the calls and drop parts of them.
+uint32_t owed;
+change_TubeSlice tubes;
+change_MutableCostSlice scratch;
+change_MutableU16Slice drops;
+
+// The entry point, which calls every export.
+bool reset(void) {
+  return change_scratch_size(owed, tubes) <= (int64_t)scratch.size
+      && change_can_pay(owed, tubes, scratch).ok
+      && change_plan(owed, tubes, scratch, drops).kind == change_NothingOrProblem_ok;
+}
