@@ -5,7 +5,7 @@
 must not panic
 must terminate
 
-import ./cost { Cost }
+import ./cost { Cost, unpayable }
 import ./rules
 import ./search
 import ./tube { Tube, Unit }
@@ -61,7 +61,7 @@ export fn can_pay(owed: u32, tubes: [Tube], edit scratch: [Cost]) -> Bool fails 
   }
 
   if scratch.size < scratch_size(owed, tubes) { fail :scratch_too_small }
-  search.has_payout(owed, tubes, edit scratch)
+  search.lowest_cost(:fewest_reserve_coins, owed, tubes, edit scratch) != unpayable
 }
 
 // Plans a payout of exactly `owed`, and sets `drops[i]` to the number of coins to drop from
@@ -86,10 +86,10 @@ export fn plan(owed: u32, tubes: [Tube], edit scratch: [Cost], edit drops: [u16]
   // **No missed payout**, and **Scarce coins**: no exact payout has a better score.
   claim every other: List<u16> {
     if has_room and rules.is_exact_payout(owed, tubes, other) {
-      succeeds and rules.is_as_good(tubes, drops, other)
+      succeeds and rules.is_as_good(:fewest_reserve_coins, tubes, drops, other)
     }
   } by {
-    search.no_payout_is_cheaper(owed, tubes, other)
+    search.no_payout_is_cheaper(:fewest_reserve_coins, owed, tubes, other)
   }
 
   // **Reserves.**
@@ -112,8 +112,8 @@ export fn plan(owed: u32, tubes: [Tube], edit scratch: [Cost], edit drops: [u16]
       2 * drops.sum() <= 9 * other.sum()
     }
   } by {
-    rules.points_follow_coins(tubes, other, tubes.size)
-    rules.points_follow_coins(tubes, drops, tubes.size)
+    rules.points_follow_coins(:fewest_reserve_coins, tubes, other, tubes.size)
+    rules.points_follow_coins(:fewest_reserve_coins, tubes, drops, tubes.size)
   }
 
   // Each failure has just the one cause.
@@ -132,5 +132,8 @@ export fn plan(owed: u32, tubes: [Tube], edit scratch: [Cost], edit drops: [u16]
   if drops.size != tubes.size { fail :wrong_drops_size }
 
   if scratch.size < scratch_size(owed, tubes) { fail :scratch_too_small }
-  if not search.cheapest_payout(owed, tubes, edit scratch, edit drops) { fail :no_exact_change }
+
+  sparing = search.lowest_cost(:fewest_reserve_coins, owed, tubes, edit scratch)
+  if sparing == unpayable { fail :no_exact_change }
+  search.write_cheapest(:fewest_reserve_coins, owed, tubes, edit scratch, edit drops)
 }

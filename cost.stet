@@ -15,34 +15,37 @@ const nearly_out_points = 9
 const low_margin = 10
 const nearly_out_margin = 3
 
-// What a payout costs the machine and its customer. Lower is better, and no saving in points makes
-// up for one more coin out of a reserve.
-pub data Cost { reserve_coins: Int, points: Int }
+// Which coins a search counts, and so keeps as few as it can.
+pub type Goal = fewest_reserve_coins | fewest_coins
 
-pub const free = Cost { reserve_coins: 0, points: 0 }
+// What a payout costs the machine and its customer. Lower is better, and no saving in points makes
+// up for one more of the coins that are counted.
+pub data Cost { counted_coins: Int, points: Int }
+
+pub const free = Cost { counted_coins: 0, points: 0 }
 
 // Stands for an amount that can't be paid. Any real cost is lower.
-pub const unpayable = Cost { reserve_coins: Int.max_value(), points: 0 }
+pub const unpayable = Cost { counted_coins: Int.max_value(), points: 0 }
 
 pub fn Cost.is_below(self, other: Cost) -> Bool {
-  if @reserve_coins != other.reserve_coins { return @reserve_coins < other.reserve_coins }
+  if @counted_coins != other.counted_coins { return @counted_coins < other.counted_coins }
   @points < other.points
 }
 
 pub fn Cost.plus(self, other: Cost) -> Cost {
   proved require @is_modest(), other.is_modest()
 
-  Cost { reserve_coins: @reserve_coins + other.reserve_coins, points: @points + other.points }
+  Cost { counted_coins: @counted_coins + other.counted_coins, points: @points + other.points }
 }
 
 // Far above the cost of any payout, and far below an overflow.
 pub spec fn Cost.is_modest(self) -> Bool {
-  0 <= @reserve_coins <= 1 << 40 and 0 <= @points <= 1 << 40
+  0 <= @counted_coins <= 1 << 40 and 0 <= @points <= 1 << 40
 }
 
 // Returns the cost of dropping this many coins from a tube.
-pub fn of_dropping(tube: Tube, coins: u16) -> Cost {
-  claim result.reserve_coins == rules.reserve_coins_from(tube, coins)
+pub fn of_dropping(goal: Goal, tube: Tube, coins: u16) -> Cost {
+  claim result.counted_coins == rules.counted_from(goal, tube, coins)
   claim result.points == rules.points_from(tube, coins)
 
   reserve = Int(tube.reserve)
@@ -51,7 +54,10 @@ pub fn of_dropping(tube: Tube, coins: u16) -> Cost {
   plentiful = Int(coins) - low - nearly_out
 
   Cost {
-    reserve_coins: taken_below(tube, coins, reserve),
+    counted_coins: match goal {
+      :fewest_reserve_coins => taken_below(tube, coins, reserve)
+      :fewest_coins => Int(coins)
+    },
     points: plentiful * plentiful_points + low * low_points + nearly_out * nearly_out_points,
   }
 }

@@ -1,6 +1,7 @@
 // The terms in which the claims state the rules. None of this is built, and it calls none of the
 // code that it judges.
 
+import ./cost { Goal }
 import ./tube { Tube, Unit }
 
 // Whether `drops` pays exactly `owed`, from coins that are really there.
@@ -28,27 +29,35 @@ pub spec fn spares_reserves(tubes: [Tube], drops: [u16]) -> Bool {
   every at, tube in tubes { drops[at] == 0 or tube.count - drops[at] >= tube.reserve }
 }
 
-// Whether `drops` takes fewer coins out of reserves than `other`, or as many and no more points.
-pub spec fn is_as_good(tubes: [Tube], drops: [u16], other: [u16]) -> Bool {
+// Whether `drops` has fewer than `other` of the coins that count, or as many and no more points.
+pub spec fn is_as_good(goal: Goal, tubes: [Tube], drops: [u16], other: [u16]) -> Bool {
   require drops.size == tubes.size, other.size == tubes.size
 
-  is_at_most(score(tubes, drops, 0, tubes.size), score(tubes, other, 0, tubes.size))
+  is_at_most(score(goal, tubes, drops, 0, tubes.size), score(goal, tubes, other, 0, tubes.size))
 }
 
 // A Cost whose numbers have no limit.
-pub spec data Score { reserve_coins: Int, points: Int }
+pub spec data Score { counted_coins: Int, points: Int }
 
 pub spec fn is_at_most(a: Score, b: Score) -> Bool {
-  a.reserve_coins < b.reserve_coins or (a.reserve_coins == b.reserve_coins and a.points <= b.points)
+  a.counted_coins < b.counted_coins or (a.counted_coins == b.counted_coins and a.points <= b.points)
 }
 
 // The score of the coins that are dropped from the tubes in `from..to`.
-pub spec fn score(tubes: [Tube], drops: [u16], from: Int, to: Int) -> Score {
+pub spec fn score(goal: Goal, tubes: [Tube], drops: [u16], from: Int, to: Int) -> Score {
   require 0 <= from, to <= tubes.size, drops.size == tubes.size
 
   Score {
-    reserve_coins: range_list(from, to).sum(at => reserve_coins_from(tubes[at], drops[at])),
+    counted_coins: range_list(from, to).sum(at => counted_from(goal, tubes[at], drops[at])),
     points: range_list(from, to).sum(at => points_from(tubes[at], drops[at])),
+  }
+}
+
+// How many of the coins that are dropped count against the goal.
+pub spec fn counted_from(goal: Goal, tube: Tube, coins: Int) -> Int {
+  match goal {
+    :fewest_reserve_coins => reserve_coins_from(tube, coins)
+    :fewest_coins => coins
   }
 }
 
@@ -75,13 +84,17 @@ pub spec fn is_common_unit(unit: Unit, tubes: [Tube]) -> Bool {
 
 pub proof fn no_reserve_coins(tubes: [Tube], drops: [u16]) {
   require drops.size == tubes.size, every at, tube in tubes { can_drop(tube, drops[at]) }
-  claim score(tubes, drops, 0, tubes.size).reserve_coins >= 0
-  claim spares_reserves(tubes, drops) == (score(tubes, drops, 0, tubes.size).reserve_coins == 0)
+
+  spec reserve_coins = score(:fewest_reserve_coins, tubes, drops, 0, tubes.size).counted_coins
+  claim reserve_coins >= 0
+  claim spares_reserves(tubes, drops) == (reserve_coins == 0)
 }
 
-pub proof fn points_follow_coins(tubes: [Tube], drops: [u16], count: Int) {
+pub proof fn points_follow_coins(goal: Goal, tubes: [Tube], drops: [u16], count: Int) {
   require drops.size == tubes.size, 0 <= count <= tubes.size
-  claim 2 * drops[..count].sum() <= score(tubes, drops, 0, count).points <= 9 * drops[..count].sum()
+  claim 2 * drops[..count].sum()
+    <= score(goal, tubes, drops, 0, count).points
+    <= 9 * drops[..count].sum()
 
-  if count > 0 { points_follow_coins(tubes, drops, count - 1) }
+  if count > 0 { points_follow_coins(goal, tubes, drops, count - 1) }
 }

@@ -6,7 +6,7 @@
 
 part search_proof
 
-import ./cost { Cost, free, unpayable }
+import ./cost { Cost, Goal, free, unpayable }
 import ./lowest
 import ./rules
 import ./tube { Tube, Unit }
@@ -18,56 +18,53 @@ data Choice { coins: u16, cost: Cost }
 pub fn row_size(owed: u32, tubes: [Tube]) -> Size { Int(owed / common_unit(tubes)) + 1 }
 
 // The score of the cheapest payout of `owed`, or none if there's no payout.
-pub spec fn lowest_score(owed: u32, tubes: [Tube]) -> rules.Score? {
+pub spec fn lowest_score(goal: Goal, owed: u32, tubes: [Tube]) -> rules.Score? {
   unit = common_unit(tubes)
-  if owed % unit == 0 { lowest.of(tubes, unit, owed / unit) } else { none }
+  if owed % unit == 0 { lowest.of(goal, tubes, unit, owed / unit) } else { none }
 }
 
-pub spec fn is_payable(owed: u32, tubes: [Tube]) -> Bool { lowest_score(owed, tubes) is not none }
+// Any goal would give the same answer.
+pub spec fn is_payable(owed: u32, tubes: [Tube]) -> Bool {
+  lowest_score(:fewest_reserve_coins, owed, tubes) is not none
+}
 
-// Returns whether the tubes can pay exactly `owed`.
-pub fn has_payout(owed: u32, tubes: [Tube], edit row: [Cost]) -> Bool {
+// Returns the cost of the cheapest payout of `owed`, or `unpayable` if there's no payout.
+pub fn lowest_cost(goal: Goal, owed: u32, tubes: [Tube], edit row: [Cost]) -> Cost {
   require row.size >= row_size(owed, tubes)
-  claim result == is_payable(owed, tubes)
+  claim lowest.is_stored(result, lowest_score(goal, owed, tubes), owed)
 
   unit = common_unit(tubes)
-  if owed % unit != 0 { return false }
+  if owed % unit != 0 { return unpayable }
 
   amount = Int(owed / unit)
-  fill_costs(tubes, unit, edit row[..=amount])
-  row[amount] != unpayable
+  fill_costs(goal, tubes, unit, edit row[..=amount])
+  row[amount]
 }
 
-// Writes the cheapest payout to `drops`, or returns false and leaves it alone if there's none.
-pub fn cheapest_payout(owed: u32, tubes: [Tube], edit row: [Cost], edit drops: [u16]) -> Bool {
+// Writes the cheapest payout to `drops`, once `lowest_cost` has shown that there is one.
+pub fn write_cheapest(goal: Goal, owed: u32, tubes: [Tube], edit row: [Cost], edit drops: [u16]) {
   require row.size >= row_size(owed, tubes), drops.size == tubes.size
-  claim result == is_payable(owed, tubes)
-  claim if result { rules.is_exact_payout(owed, tubes, drops) } else { drops == old drops }
-  claim if result {
-    lowest_score(owed, tubes) == some(rules.score(tubes, drops, 0, tubes.size))
-  }
-
-  if not has_payout(owed, tubes, edit row) { return false }
+  proved require lowest_score(goal, owed, tubes) is not none
+  claim rules.is_exact_payout(owed, tubes, drops)
+  claim lowest_score(goal, owed, tubes) == some(rules.score(goal, tubes, drops, 0, tubes.size))
 
   // Each tube's share depends on what the tubes before it can pay, so that row is worked out again.
   unit = common_unit(tubes)
   var left = Int(owed / unit)
   for at, tube in reverse tubes {
     invariant 0 <= left <= owed / unit
-    invariant lowest.of(tubes[..at], unit, left) is some(to_come)
-      and lowest_score(owed, tubes)
-        == some(lowest.sum(to_come, rules.score(tubes, drops, at, tubes.size)))
+    invariant lowest.of(goal, tubes[..at], unit, left) is some(to_come)
+      and lowest_score(goal, owed, tubes)
+        == some(lowest.sum(to_come, rules.score(goal, tubes, drops, at, tubes.size)))
     invariant every i in at..tubes.size { rules.can_drop(tubes[i], drops[i]) }
     invariant left * unit + rules.paid(tubes, drops, at, tubes.size) == owed
 
-    fill_costs(tubes[..at], unit, edit row[..=left])
+    fill_costs(goal, tubes[..at], unit, edit row[..=left])
     spec before = drops
-    drops[at] = choose(tubes, at, unit, row, left).coins
+    drops[at] = choose(goal, tubes, at, unit, row, left).coins
     left -= Int(drops[at]) * (tube.value / unit)
-    proof one_more_tube(tubes, before, drops, at)
+    proof one_more_tube(goal, tubes, before, drops, at)
   }
-
-  true
 }
 
 // Returns the largest amount that divides every coin's value. Empty and jammed tubes count too, so
@@ -93,34 +90,34 @@ fn common_unit(tubes: [Tube]) -> Unit {
 }
 
 // Sets each `row[amount]` to the lowest cost at which these tubes can pay that many units.
-fn fill_costs(tubes: [Tube], unit: Unit, edit row: [Cost]) {
+fn fill_costs(goal: Goal, tubes: [Tube], unit: Unit, edit row: [Cost]) {
   require row.size > 0
   proved require rules.is_common_unit(unit, tubes), row.size <= 1 << 32
-  claim every a in 0..row.size { is_lowest(row[a], tubes, unit, a) }
+  claim every a in 0..row.size { is_lowest(goal, row[a], tubes, unit, a) }
 
   row.fill(unpayable)
   row[0] = free
   for at in 0..tubes.size {
     for amount in reverse 0..row.size {
       // Going down the row, the smaller amounts don't use this tube yet, so no coin is spent twice.
-      invariant every a in 0..amount { is_lowest(row[a], tubes[..at], unit, a) }
+      invariant every a in 0..amount { is_lowest(goal, row[a], tubes[..at], unit, a) }
 
       // The larger ones already do.
-      invariant every a in amount..row.size { is_lowest(row[a], tubes[..at + 1], unit, a) }
+      invariant every a in amount..row.size { is_lowest(goal, row[a], tubes[..at + 1], unit, a) }
 
-      row[amount] = choose(tubes, at, unit, row, amount).cost
+      row[amount] = choose(goal, tubes, at, unit, row, amount).cost
     }
   }
 }
 
 // Picks the best share of `amount` for `tubes[at]`, given the costs of paying the rest from the
 // tubes before it.
-fn choose(tubes: [Tube], at: Size, unit: Unit, others: [Cost], amount: Size) -> Choice {
+fn choose(goal: Goal, tubes: [Tube], at: Size, unit: Unit, others: [Cost], amount: Size) -> Choice {
   require at < tubes.size, amount < others.size
   proved require tubes[at].value % unit == 0, amount < 1 << 32
-  proved require every a in 0..=amount { is_lowest(others[a], tubes[..at], unit, a) }
-  claim is_lowest(result.cost, tubes[..at + 1], unit, amount)
-  claim leads_to_cost(result, tubes[..at], tubes[at], unit, amount)
+  proved require every a in 0..=amount { is_lowest(goal, others[a], tubes[..at], unit, a) }
+  claim is_lowest(goal, result.cost, tubes[..at + 1], unit, amount)
+  claim leads_to_cost(goal, result, tubes[..at], tubes[at], unit, amount)
 
   tube = tubes[at]
   worth = tube.value / unit
@@ -129,7 +126,7 @@ fn choose(tubes: [Tube], at: Size, unit: Unit, others: [Cost], amount: Size) -> 
     invariant coins <= tube.available() and 0 <= rest == amount - coins * worth
     invariant lowest.is_stored(
       best.cost,
-      lowest.up_to(tubes[..at], tube, coins, unit, amount),
+      lowest.up_to(goal, tubes[..at], tube, coins, unit, amount),
       amount,
     )
 
@@ -137,10 +134,10 @@ fn choose(tubes: [Tube], at: Size, unit: Unit, others: [Cost], amount: Size) -> 
     rest -= worth
     if others[rest] == unpayable { continue }
 
-    total = others[rest].plus(cost.of_dropping(tube, coins))
+    total = others[rest].plus(cost.of_dropping(goal, tube, coins))
     if total.is_below(best.cost) { best = Choice { coins, cost: total } }
   }
 
-  proof lowest.too_many_coins(tubes[..at], tube, coins, tube.available(), unit, amount)
+  proof lowest.too_many_coins(goal, tubes[..at], tube, coins, tube.available(), unit, amount)
   best
 }

@@ -2,28 +2,32 @@
 
 part of search
 
-pub proof fn no_payout_is_cheaper(owed: u32, tubes: [Tube], drops: [u16]) {
+pub proof fn no_payout_is_cheaper(goal: Goal, owed: u32, tubes: [Tube], drops: [u16]) {
   require rules.is_exact_payout(owed, tubes, drops)
-  claim lowest_score(owed, tubes) is some(found)
-    and rules.is_at_most(found, rules.score(tubes, drops, 0, tubes.size))
+  claim lowest_score(goal, owed, tubes) is some(found)
+    and rules.is_at_most(found, rules.score(goal, tubes, drops, 0, tubes.size))
 
   unit = common_unit(tubes)
-  lowest.misses_nothing(tubes, drops, tubes.size, unit)
+  lowest.misses_nothing(goal, tubes, drops, tubes.size, unit)
 }
 
 // Filling in one more tube's share adds it to the totals for the tubes after it.
-proof fn one_more_tube(tubes: [Tube], before: [u16], drops: [u16], at: Int) {
+proof fn one_more_tube(goal: Goal, tubes: [Tube], before: [u16], drops: [u16], at: Int) {
   decreases tubes.size - at
   require 0 <= at < tubes.size, before.size == tubes.size, drops.size == tubes.size
   require every i in at + 1..tubes.size { drops[i] == before[i] }
   claim rules.paid(tubes, drops, at, tubes.size)
     == drops[at] * tubes[at].value + rules.paid(tubes, before, at + 1, tubes.size)
-  claim rules.score(tubes, drops, at, tubes.size)
-    == lowest.adding(rules.score(tubes, before, at + 1, tubes.size), tubes[at], drops[at])
+  claim rules.score(goal, tubes, drops, at, tubes.size) == lowest.adding(
+    goal,
+    rules.score(goal, tubes, before, at + 1, tubes.size),
+    tubes[at],
+    drops[at],
+  )
 
   if at + 1 < tubes.size {
-    one_more_tube(tubes, before, drops, at + 1)
-    one_more_tube(tubes, before, before, at + 1)
+    one_more_tube(goal, tubes, before, drops, at + 1)
+    one_more_tube(goal, tubes, before, before, at + 1)
   }
 }
 
@@ -32,16 +36,23 @@ spec fn divides(divisor: Int, number: Int) -> Bool {
 }
 
 // Whether the chosen coins, and the cheapest payout of the rest, make up the choice's cost.
-spec fn leads_to_cost(choice: Choice, others: [Tube], tube: Tube, unit: Unit, amount: Int) -> Bool {
+spec fn leads_to_cost(
+  goal: Goal,
+  choice: Choice,
+  others: [Tube],
+  tube: Tube,
+  unit: Unit,
+  amount: Int,
+) -> Bool {
   if choice.cost == unpayable { return true }
 
   rest = amount - choice.coins * (tube.value / unit)
-  of_rest = lowest.of(others, unit, rest) else return false
+  of_rest = lowest.of(goal, others, unit, rest) else return false
   rest >= 0
     and choice.coins <= tube.available()
-    and lowest.is_stored(choice.cost, lowest.adding(of_rest, tube, choice.coins), amount)
+    and lowest.is_stored(choice.cost, lowest.adding(goal, of_rest, tube, choice.coins), amount)
 }
 
-spec fn is_lowest(entry: Cost, tubes: [Tube], unit: Unit, amount: Int) -> Bool {
-  lowest.is_stored(entry, lowest.of(tubes, unit, amount), amount)
+spec fn is_lowest(goal: Goal, entry: Cost, tubes: [Tube], unit: Unit, amount: Int) -> Bool {
+  lowest.is_stored(entry, lowest.of(goal, tubes, unit, amount), amount)
 }

@@ -1,0 +1,19 @@
+// Returns the cheapest payout for a goal, and how many of its coins count against that goal.
+fn searched(goal: Goal, owed: u32, tubes: [Tube]) -> (List<u16>, Int) {
+  var row = List.filled(row_size(owed, tubes), free), drops = List.filled(tubes.size, u16(0))
+  cheapest = lowest_cost(goal, owed, tubes, edit row)
+  expect cheapest != unpayable
+  write_cheapest(goal, owed, tubes, edit row, edit drops)
+  (drops, cheapest.counted_coins)
+}
+
+test "the goal decides between sparing a reserve and dropping few coins" {
+  tubes = [Tube { value: 100, count: 5, reserve: 5 }, Tube { value: 5, count: 60, reserve: 5 }]
+  expect searched(:fewest_reserve_coins, 200, tubes) == ([0, 40], 0)
+  expect searched(:fewest_coins, 200, tubes) == ([2, 0], 2)
+}
+
+test "of the payouts with the fewest coins, one that spares a low tube wins" {
+  tubes = [Tube { value: 25, count: 3 }, Tube { value: 25, count: 60 }]
+  expect searched(:fewest_coins, 50, tubes) == ([0, 2], 2)
+}
