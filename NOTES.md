@@ -6,6 +6,9 @@
   to settle the rest, as credit or a refund.
 - **Should a reserve be kept even at the price of a fistful?** The spec says that it's never touched
   if that can be avoided, so $2 comes out as forty nickels if only they are above their reserve.
+- **Once a reserve has to be used, is a fistful worse than using more of it?** The spec leaves that
+  to the builder, and rule 5 says yes. So with 70 nickels, 5 of each other coin and reserves of 5,
+  $3.75 is six coins out of reserves, and not 55 nickels and one reserve dollar.
 - **Which processor is the firmware for?** The toolchain builds C libraries for 64-bit processors,
   and not for 32-bit microcontrollers.
 
@@ -14,7 +17,9 @@
 2. **Real coins.** A plan never asks a tube for more coins than it holds, or a jammed tube for any.
 3. **No missed payout.** If the coins on hand can make my change, I get it.
 4. **Reserves.** My reserves aren't touched if some payout could leave them all alone.
-5. **Scarce coins.** A tube that's running low is spared, but not at the price of a fistful.
+5. **Scarce coins.** A tube that's running low is spared, but not at the price of a fistful: more
+   than 4.5 times the coins of the smallest payout that rule 4 allows. That goes for a tube that's
+   down to its reserve too, once some reserve has to be used.
 6. **A straight answer.** What I'm told before the sale is what happens after it, if the tubes
    haven't changed.
 7. **Sized once.** Scratch for the most change that I give is enough for any smaller amount, whatever

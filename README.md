@@ -55,6 +55,9 @@ tube has above its reserve, just before it drops:
 | 4 to 10 | 5 | a dime gives way to two nickels |
 | 3 or fewer | 9 | a dollar gives way to four quarters, but a quarter doesn't to five nickels |
 
+There's one exception. If that payout uses a reserve anyway, and is a fistful of more than 4.5 times
+the fewest coins that would do, it pays with the fewest coins, and among those the fewest points.
+
 In [a simulation](hosts/c/trading.c) of 75,000 customers, that emptied a tube 43 times and lost 43
 sales, at 2.40 coins a sale. Paying with the largest coins that work emptied one 1,662 times and lost
 64 sales, at 2.28 coins. The gain in sales depends on the loading, and for some there's a small loss.
@@ -69,7 +72,7 @@ These hold for any amount and any tubes, when `scratch` and `drops` have the siz
   jammed tube.
 - If any combination of the coins works, there's a plan.
 - A plan leaves every reserve alone if any payout could. It then has at most 4.5 times as many coins
-  as the smallest such payout.
+  as the smallest such payout. Otherwise it has at most 4.5 times as many as the smallest of all.
 - No exact payout is better than the plan, by the rule under "How it chooses".
 - `change_can_pay` says yes exactly when `change_plan` would succeed.
 

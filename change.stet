@@ -69,7 +69,9 @@ export fn can_pay(owed: u32, tubes: [Tube], edit scratch: [Cost]) -> Bool fails 
 // matter before or after the call.
 //
 // Of all the exact payouts, it picks one that takes the fewest coins out of reserves. Among
-// those, it prefers few coins, but will drop some more to spare a tube that's running low.
+// those, it prefers few coins, but will drop some more to spare a tube that's running low. If that
+// payout uses a reserve anyway, and has more than 4.5 times the fewest coins that would do, it pays
+// with the fewest coins instead.
 //
 // If a tube jams partway, update the counts, set its `is_jammed`, and plan what's still owed.
 export fn plan(owed: u32, tubes: [Tube], edit scratch: [Cost], edit drops: [u16]) fails Problem {
@@ -83,11 +85,9 @@ export fn plan(owed: u32, tubes: [Tube], edit scratch: [Cost], edit drops: [u16]
     every coins in drops { coins == 0 }
   }
 
-  // **No missed payout**, and **Scarce coins**: no exact payout has a better score.
+  // **No missed payout.**
   claim every other: List<u16> {
-    if has_room and rules.is_exact_payout(owed, tubes, other) {
-      succeeds and rules.is_as_good(:fewest_reserve_coins, tubes, drops, other)
-    }
+    if has_room and rules.is_exact_payout(owed, tubes, other) { succeeds }
   } by {
     search.no_payout_is_cheaper(:fewest_reserve_coins, owed, tubes, other)
   }
@@ -104,16 +104,32 @@ export fn plan(owed: u32, tubes: [Tube], edit scratch: [Cost], edit drops: [u16]
     rules.no_reserve_coins(tubes, drops)
   }
 
-  // Sparing low tubes never makes the handful more than 4.5 times what it could have been.
+  // **Scarce coins.** The only excuse for a fistful is that it leaves every reserve alone, and the
+  // smaller payout wouldn't.
   claim every other: List<u16> {
-    if has_room
-        and rules.is_exact_payout(owed, tubes, other)
-        and rules.spares_reserves(tubes, other) {
-      2 * drops.sum() <= 9 * other.sum()
+    if has_room and rules.is_exact_payout(owed, tubes, other) and rules.is_fistful(drops, other) {
+      rules.spares_reserves(tubes, drops) and not rules.spares_reserves(tubes, other)
     }
   } by {
+    search.no_payout_is_cheaper(:fewest_reserve_coins, owed, tubes, other)
+    search.no_payout_is_cheaper(:fewest_coins, owed, tubes, other)
+    rules.no_reserve_coins(tubes, other)
+    rules.no_reserve_coins(tubes, drops)
     rules.points_follow_coins(:fewest_reserve_coins, tubes, other, tubes.size)
     rules.points_follow_coins(:fewest_reserve_coins, tubes, drops, tubes.size)
+    rules.every_coin_counts(tubes, other, tubes.size)
+    rules.every_coin_counts(tubes, drops, tubes.size)
+  }
+
+  // No payout spares the tubes better, unless the best one uses a reserve and is a fistful. Then
+  // no payout is smaller.
+  claim if succeeds {
+    rules.is_best(:fewest_reserve_coins, owed, tubes, drops)
+      or (rules.is_best(:fewest_coins, owed, tubes, drops) and any passed_over: List<u16> {
+        rules.is_best(:fewest_reserve_coins, owed, tubes, passed_over)
+          and not rules.spares_reserves(tubes, passed_over)
+          and rules.is_fistful(passed_over, drops)
+      })
   }
 
   // Each failure has just the one cause.
@@ -136,4 +152,22 @@ export fn plan(owed: u32, tubes: [Tube], edit scratch: [Cost], edit drops: [u16]
   sparing = search.lowest_cost(:fewest_reserve_coins, owed, tubes, edit scratch)
   if sparing == unpayable { fail :no_exact_change }
   search.write_cheapest(:fewest_reserve_coins, owed, tubes, edit scratch, edit drops)
+  if sparing.counted_coins == 0 { return }
+
+  // Leaving every reserve alone is worth any number of coins, but using less of one isn't.
+  proof rules.no_reserve_coins(tubes, drops)
+  proof search.no_payout_is_cheaper(:fewest_coins, owed, tubes, drops)
+  proof rules.points_follow_coins(:fewest_reserve_coins, tubes, drops, tubes.size)
+  smallest = search.lowest_cost(:fewest_coins, owed, tubes, edit scratch)
+  if cost.is_fistful(coin_count(drops), smallest.counted_coins) {
+    search.write_cheapest(:fewest_coins, owed, tubes, edit scratch, edit drops)
+    proof rules.every_coin_counts(tubes, drops, tubes.size)
+  }
+}
+
+fn coin_count(drops: [u16]) -> Int {
+  proved require drops.sum() <= 1 << 40
+  claim result == drops.sum()
+
+  drops.sum(coins => Int(coins))
 }

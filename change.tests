@@ -79,6 +79,24 @@ test "a reserve is used if there's no other way, and as little as possible" {
   expect planned(55, reserved_tubes([(25, 4, 5), (10, 80, 5), (5, 4, 5)])) == [1, 3, 0]
 }
 
+test "once a reserve has to be used, it isn't spared at the price of a fistful" {
+  // A dollar and 55 nickels would take just one coin out of a reserve.
+  tubes = reserved_tubes([(5, 70, 5), (10, 5, 5), (25, 5, 5), (100, 5, 5)])
+  expect planned(375, tubes) == [0, 0, 3, 3]
+}
+
+test "a fistful is more than 4.5 times the fewest coins that would do" {
+  // Either way, the 100 has to come out of its reserve.
+  expect planned(108, reserved_tubes([(100, 1, 1), (8, 1, 1), (1, 60, 0)])) == [1, 0, 8]
+  expect planned(109, reserved_tubes([(100, 1, 1), (9, 1, 1), (1, 60, 0)])) == [1, 1, 0]
+}
+
+test "coins in a jammed tube don't make another payout look like a fistful" {
+  var tubes = reserved_tubes([(100, 9, 0), (10, 5, 5), (5, 23, 5)])
+  tubes[0].is_jammed = true
+  expect planned(100, tubes) == [0, 1, 18]
+}
+
 test "a tube that's already under its reserve doesn't excuse a dip into another" {
   expect planned(25, reserved_tubes([(25, 4, 4), (10, 1, 9), (5, 40, 4)])) == [0, 0, 5]
 }
@@ -221,16 +239,23 @@ fn model_cost(tubes: [Tube], drops: [u16]) -> (Int, Int) {
   (reserve_coins, points)
 }
 
+fn model_handful(drops: [u16]) -> Int { drops.sum(coins => Int(coins)) }
+
+// The payouts are listed in the order that breaks ties, and `min_by` takes the first.
+fn model_plan(tubes: [Tube], payouts: [List<u16>]) -> List<u16>? {
+  sparing = try payouts.min_by(payout => model_cost(tubes, payout))
+  smallest = try payouts.min_by(payout => (model_handful(payout), model_cost(tubes, payout).1))
+
+  uses_a_reserve = model_cost(tubes, sparing).0 > 0
+  is_fistful = F64(model_handful(sparing)) > 4.5 * F64(model_handful(smallest))
+  if uses_a_reserve and is_fistful { smallest } else { sparing }
+}
+
 fn expect_a_best_payout(owed: u32, tubes: [Tube]) {
   payouts = exact_payouts(owed, tubes)
   expect is_payable(owed, tubes) == not payouts.is_empty()
-  if payouts.min_by(payout => model_cost(tubes, payout)) is some(best) {
-    drops = planned(owed, tubes)
-    expect payouts.has(drops)
-    expect model_cost(tubes, drops) == model_cost(tubes, best)
-
-    // The model lists payouts in the order that breaks ties.
-    expect drops == best
+  if model_plan(tubes, payouts) is some(best) {
+    expect planned(owed, tubes) == best
   } else {
     expect planned(owed, tubes) fails :no_exact_change
   }
@@ -253,4 +278,16 @@ test "a plan is as good as the best of all payouts" (drawn: SmallTubes, is_scale
 
 test "the largest values and counts are planned like any others" (tubes: SmallTubes, owed: u8) {
   expect_a_best_payout(owed % 16, tubes)
+}
+
+// Drawn tubes seldom have the many small coins and few large ones that make a fistful.
+test "a plan agrees with the model when only the nickels are plentiful" {
+  nickels = Tube { value: 5, count: each(20, 45, 70), reserve: 5 }
+  quarters = Tube { value: 25, count: each(0, 5, 7), reserve: 5 }
+  dollars = Tube { value: 100, count: each(1, 5), reserve: 5 }
+  more_dollars = Tube { value: 100, count: 5, reserve: each(4, 5, 6) }
+
+  for owed in u32(0)..=500 by 5 {
+    expect_a_best_payout(owed, [nickels, dollars, quarters, more_dollars])
+  }
 }

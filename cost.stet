@@ -62,6 +62,12 @@ pub fn of_dropping(goal: Goal, tube: Tube, coins: u16) -> Cost {
   }
 }
 
+// Returns whether a handful is more than 4.5 times the fewest coins that would do. That's as far
+// as points can stretch one, so it takes a reserve to cause a fistful.
+pub fn is_fistful(coins: Size, fewest: Size) -> Bool {
+  coins * plentiful_points > fewest * nearly_out_points
+}
+
 // Returns how many of the dropped coins leave the tube with fewer than `level`.
 fn taken_below(tube: Tube, coins: u16, level: Size) -> Int {
   above_level = max(Int(tube.count) - level, 0)

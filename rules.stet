@@ -29,6 +29,16 @@ pub spec fn spares_reserves(tubes: [Tube], drops: [u16]) -> Bool {
   every at, tube in tubes { drops[at] == 0 or tube.count - drops[at] >= tube.reserve }
 }
 
+// Whether `drops` has more than 4.5 times as many coins as `other`.
+pub spec fn is_fistful(drops: [u16], other: [u16]) -> Bool { 2 * drops.sum() > 9 * other.sum() }
+
+// Whether `drops` is an exact payout, and as good as any other.
+pub spec fn is_best(goal: Goal, owed: Int, tubes: [Tube], drops: [u16]) -> Bool {
+  is_exact_payout(owed, tubes, drops) and every other: List<u16> {
+    if is_exact_payout(owed, tubes, other) { is_as_good(goal, tubes, drops, other) }
+  }
+}
+
 // Whether `drops` has fewer than `other` of the coins that count, or as many and no more points.
 pub spec fn is_as_good(goal: Goal, tubes: [Tube], drops: [u16], other: [u16]) -> Bool {
   require drops.size == tubes.size, other.size == tubes.size
@@ -97,4 +107,11 @@ pub proof fn points_follow_coins(goal: Goal, tubes: [Tube], drops: [u16], count:
     <= 9 * drops[..count].sum()
 
   if count > 0 { points_follow_coins(goal, tubes, drops, count - 1) }
+}
+
+pub proof fn every_coin_counts(tubes: [Tube], drops: [u16], count: Int) {
+  require drops.size == tubes.size, 0 <= count <= tubes.size
+  claim score(:fewest_coins, tubes, drops, 0, count).counted_coins == drops[..count].sum()
+
+  if count > 0 { every_coin_counts(tubes, drops, count - 1) }
 }

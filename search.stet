@@ -45,7 +45,14 @@ pub fn lowest_cost(goal: Goal, owed: u32, tubes: [Tube], edit row: [Cost]) -> Co
 pub fn write_cheapest(goal: Goal, owed: u32, tubes: [Tube], edit row: [Cost], edit drops: [u16]) {
   require row.size >= row_size(owed, tubes), drops.size == tubes.size
   proved require lowest_score(goal, owed, tubes) is not none
-  claim rules.is_exact_payout(owed, tubes, drops)
+  claim rules.is_best(goal, owed, tubes, drops) by {
+    prove every other: List<u16> {
+      if rules.is_exact_payout(owed, tubes, other) { rules.is_as_good(goal, tubes, drops, other) }
+    } by {
+      no_payout_is_cheaper(goal, owed, tubes, other)
+    }
+  }
+
   claim lowest_score(goal, owed, tubes) == some(rules.score(goal, tubes, drops, 0, tubes.size))
 
   // Each tube's share depends on what the tubes before it can pay, so that row is worked out again.
