@@ -82,7 +82,7 @@ export fn plan(owed: u32, tubes: [Tube], edit scratch: [Cost], edit drops: [u16]
   // **Exact** and **Real coins.**
   claim if succeeds { rules.is_exact_payout(owed, tubes, drops) }
   claim if fails {
-    every coins in drops { coins == 0 }
+    every drop in drops { drop == 0 }
   }
 
   // **No missed payout.**
@@ -151,23 +151,19 @@ export fn plan(owed: u32, tubes: [Tube], edit scratch: [Cost], edit drops: [u16]
 
   sparing = search.lowest_cost(:fewest_reserve_coins, owed, tubes, edit scratch)
   if sparing == unpayable { fail :no_exact_change }
-  search.write_cheapest(:fewest_reserve_coins, owed, tubes, edit scratch, edit drops)
-  if sparing.counted_coins == 0 { return }
+  coins = search.write_cheapest(:fewest_reserve_coins, owed, tubes, edit scratch, edit drops)
 
   // Leaving every reserve alone is worth any number of coins, but using less of one isn't.
+  if sparing.counted_coins == 0 { return }
   proof rules.no_reserve_coins(tubes, drops)
+
+  // This settles most handfuls without a second search.
+  if not cost.is_fistful(coins, search.coins_at_least(owed, tubes)) { return }
+
   proof search.no_payout_is_cheaper(:fewest_coins, owed, tubes, drops)
-  proof rules.points_follow_coins(:fewest_reserve_coins, tubes, drops, tubes.size)
   smallest = search.lowest_cost(:fewest_coins, owed, tubes, edit scratch)
-  if cost.is_fistful(coin_count(drops), smallest.counted_coins) {
-    search.write_cheapest(:fewest_coins, owed, tubes, edit scratch, edit drops)
+  if cost.is_fistful(coins, smallest.counted_coins) {
+    _ = search.write_cheapest(:fewest_coins, owed, tubes, edit scratch, edit drops)
     proof rules.every_coin_counts(tubes, drops, tubes.size)
   }
-}
-
-fn coin_count(drops: [u16]) -> Int {
-  proved require drops.sum() <= 1 << 40
-  claim result == drops.sum()
-
-  drops.sum(coins => Int(coins))
 }

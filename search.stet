@@ -41,10 +41,18 @@ pub fn lowest_cost(goal: Goal, owed: u32, tubes: [Tube], edit row: [Cost]) -> Co
   row[amount]
 }
 
-// Writes the cheapest payout to `drops`, once `lowest_cost` has shown that there is one.
-pub fn write_cheapest(goal: Goal, owed: u32, tubes: [Tube], edit row: [Cost], edit drops: [u16]) {
+// Writes the cheapest payout to `drops`, once `lowest_cost` has shown that there is one. Returns
+// how many coins it has.
+pub fn write_cheapest(
+  goal: Goal,
+  owed: u32,
+  tubes: [Tube],
+  edit row: [Cost],
+  edit drops: [u16],
+) -> Size {
   require row.size >= row_size(owed, tubes), drops.size == tubes.size
   proved require lowest_score(goal, owed, tubes) is not none
+  claim result == drops.sum()
   claim rules.is_best(goal, owed, tubes, drops) by {
     prove every other: List<u16> {
       if rules.is_exact_payout(owed, tubes, other) { rules.is_as_good(goal, tubes, drops, other) }
@@ -57,9 +65,10 @@ pub fn write_cheapest(goal: Goal, owed: u32, tubes: [Tube], edit row: [Cost], ed
 
   // Each tube's share depends on what the tubes before it can pay, so that row is worked out again.
   unit = common_unit(tubes)
-  var left = Int(owed / unit)
+  var left = Int(owed / unit), coins = 0
   for at, tube in reverse tubes {
     invariant 0 <= left <= owed / unit
+    invariant coins == drops[at..].sum() and 0 <= coins <= owed / unit - left
     invariant lowest.of(goal, tubes[..at], unit, left) is some(to_come)
       and lowest_score(goal, owed, tubes)
         == some(lowest.sum(to_come, rules.score(goal, tubes, drops, at, tubes.size)))
@@ -70,8 +79,34 @@ pub fn write_cheapest(goal: Goal, owed: u32, tubes: [Tube], edit row: [Cost], ed
     spec before = drops
     drops[at] = choose(goal, tubes, at, unit, row, left).coins
     left -= Int(drops[at]) * (tube.value / unit)
+    coins += drops[at]
+    prove drops[at + 1..] == before[at + 1..]
     proof one_more_tube(goal, tubes, before, drops, at)
   }
+
+  coins
+}
+
+// Returns how many coins `owed` would take if they were all the largest. No payout has fewer.
+pub fn coins_at_least(owed: u32, tubes: [Tube]) -> Size {
+  claim every drops: List<u16> {
+    if rules.is_exact_payout(owed, tubes, drops) { result <= drops.sum() }
+  } by {
+    no_coin_pays_more(tubes, drops, tubes.size, largest_coin(tubes))
+  }
+
+  Int(owed).ceil_div(largest_coin(tubes))
+}
+
+fn largest_coin(tubes: [Tube]) -> Unit {
+  claim every tube in tubes { tube.value <= result }
+
+  var largest: Unit = 1
+  for tube in tubes {
+    if tube.value > largest { largest = tube.value }
+  }
+
+  largest
 }
 
 // Returns the largest amount that divides every coin's value. Empty and jammed tubes count too, so

@@ -3,7 +3,8 @@ fn searched(goal: Goal, owed: u32, tubes: [Tube]) -> (List<u16>, Int) {
   var row = List.filled(row_size(owed, tubes), free), drops = List.filled(tubes.size, u16(0))
   cheapest = lowest_cost(goal, owed, tubes, edit row)
   expect cheapest != unpayable
-  write_cheapest(goal, owed, tubes, edit row, edit drops)
+  coins = write_cheapest(goal, owed, tubes, edit row, edit drops)
+  expect coins == drops.sum()
   (drops, cheapest.counted_coins)
 }
 
@@ -16,4 +17,9 @@ test "the goal decides between sparing a reserve and dropping few coins" {
 test "of the payouts with the fewest coins, one that spares a low tube wins" {
   tubes = [Tube { value: 25, count: 3 }, Tube { value: 25, count: 60 }]
   expect searched(:fewest_coins, 50, tubes) == ([0, 2], 2)
+}
+
+test "the quick bound on a handful goes by the largest coin" {
+  tubes = [Tube { value: 5, count: 70 }, Tube { value: 100, count: 5 }, Tube { value: 0, count: 0 }]
+  expect coins_at_least(375, tubes) == 4 and coins_at_least(400, tubes) == 4
 }

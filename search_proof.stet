@@ -31,6 +31,14 @@ proof fn one_more_tube(goal: Goal, tubes: [Tube], before: [u16], drops: [u16], a
   }
 }
 
+proof fn no_coin_pays_more(tubes: [Tube], drops: [u16], count: Int, largest: Int) {
+  require drops.size == tubes.size, 0 <= count <= tubes.size
+  require every tube in tubes { tube.value <= largest }
+  claim rules.paid(tubes, drops, 0, count) <= drops[..count].sum() * largest
+
+  if count > 0 { no_coin_pays_more(tubes, drops, count - 1, largest) }
+}
+
 spec fn divides(divisor: Int, number: Int) -> Bool {
   if divisor == 0 { number == 0 } else { number % divisor == 0 }
 }
