@@ -29,6 +29,15 @@ pub spec fn spares_reserves(tubes: [Tube], drops: [u16]) -> Bool {
   every at, tube in tubes { drops[at] == 0 or tube.count - drops[at] >= tube.reserve }
 }
 
+// Whether each of the first `count` tubes is either left alone, or left ten above its reserve.
+pub spec fn spares_low_tubes(tubes: [Tube], drops: [u16], count: Int) -> Bool {
+  require count <= tubes.size, drops.size == tubes.size
+
+  every at in 0..count {
+    drops[at] == 0 or tubes[at].count - drops[at] >= tubes[at].reserve + 10
+  }
+}
+
 // Whether `drops` has more than 4.5 times as many coins as `other`.
 pub spec fn is_fistful(drops: [u16], other: [u16]) -> Bool { 2 * drops.sum() > 9 * other.sum() }
 
@@ -114,4 +123,26 @@ pub proof fn every_coin_counts(tubes: [Tube], drops: [u16], count: Int) {
   claim score(:fewest_coins, tubes, drops, 0, count).counted_coins == drops[..count].sum()
 
   if count > 0 { every_coin_counts(tubes, drops, count - 1) }
+}
+
+pub proof fn low_coins_score_more(tubes: [Tube], drops: [u16], count: Int) {
+  require drops.size == tubes.size, 0 <= count <= tubes.size
+
+  spec extra =
+    score(:fewest_reserve_coins, tubes, drops, 0, count).points - 2 * drops[..count].sum()
+  claim if spares_low_tubes(tubes, drops, count) { extra == 0 } else { extra >= 3 }
+
+  if count > 0 {
+    low_coins_score_more(tubes, drops, count - 1)
+    last_coin_decides(tubes[count - 1], drops[count - 1])
+  }
+}
+
+proof fn last_coin_decides(tube: Tube, coins: Int) {
+  require coins >= 0
+
+  spec extra = points_from(tube, coins) - 2 * coins
+  claim if coins == 0 or tube.count - coins >= tube.reserve + 10 { extra == 0 } else { extra >= 3 }
+
+  if coins > 0 { last_coin_decides(tube, coins - 1) }
 }
