@@ -15,7 +15,13 @@ dist/demo > dist/demo.out
 diff hosts/c/demo.expected dist/demo.out
 
 build trading
-dist/trading
+dist/trading > dist/trading.out || { cat dist/trading.out; exit 1; }
+diff hosts/c/trading.expected dist/trading.out  # README.md quotes these figures.
 
 build limits
 dist/limits
+
+# Callers start by copying the example in README.md.
+awk '/^```/ { is_c = $0 == "```c"; next } is_c' README.md > dist/vend.c
+cc -O2 -Wall -Wextra -Werror -iquote dist/c dist/vend.c dist/change_rt.o dist/c/libchange.a -o dist/vend
+test "$(dist/vend)" = "0 nickels, 3 dimes, 0 quarters"
