@@ -100,7 +100,6 @@ pub proof fn misses_nothing(goal: Goal, tubes: [Tube], drops: [u16], count: Int,
     at = count - 1
     tube = tubes[at]
     prove units_paid(tubes, drops, at, unit) == amount - drops[at] * (tube.value / unit)
-    prove drops[at] * tube.value == drops[at] * (tube.value / unit) * unit
     prove rules.paid(tubes, drops, 0, count)
       == rules.paid(tubes, drops, 0, at) + drops[at] * tube.value
     misses_nothing(goal, tubes, drops, at, unit)

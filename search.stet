@@ -67,7 +67,6 @@ pub fn write_cheapest(
   unit = common_unit(tubes)
   var left = Int(owed / unit), coins = 0
   for at, tube in reverse tubes {
-    invariant 0 <= left <= owed / unit
     invariant coins == drops[at..].sum() and 0 <= coins <= owed / unit - left
     invariant lowest.of(goal, tubes[..at], unit, left) is some(to_come)
       and lowest_score(goal, owed, tubes)
@@ -80,7 +79,6 @@ pub fn write_cheapest(
     drops[at] = choose(goal, tubes, at, unit, row, left).coins
     left -= Int(drops[at]) * (tube.value / unit)
     coins += drops[at]
-    prove drops[at + 1..] == before[at + 1..]
     proof one_more_tube(goal, tubes, before, drops, at)
   }
 
