@@ -33,5 +33,6 @@
   tube, and is never used.
 - Of two equally good payouts, the one with fewer coins from the last tube wins, then from the tube
   before that, and so on.
+- A machine with every tube taken out refuses any change, and needs no extra scratch to say so.
 - Owing nothing always succeeds, and drops nothing.
 - Amounts and values are 32-bit, in any one unit. Counts and reserves are 16-bit.

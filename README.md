@@ -35,7 +35,7 @@ dist/vend   # 0 nickels, 3 dimes, 0 quarters
 |-|-|
 | `change_can_pay(owed, tubes, scratch)` | Says before a sale whether exact change is possible. The answer is in `.ok`, if `.kind` is `change_BoolOrProblem_ok`. |
 | `change_plan(owed, tubes, scratch, drops)` | Fills in how many coins to drop from each tube. It fails with `no_exact_change`, `scratch_too_small` or `wrong_drops_size`. |
-| `change_scratch_size(owed, tubes)` | Says how many 16-byte entries `scratch` needs: `owed / unit + 1`, where `unit` is the greatest common divisor of the coins' values. |
+| `change_scratch_size(owed, tubes)` | Says how many 16-byte entries `scratch` needs: `owed / unit + 1`, where `unit` is the greatest common divisor of the coins' values. Ask once, for the most change that you give. |
 
 **After a jam,** update the counts, set that tube's `is_jammed`, and plan what's still owed.
 [hosts/c/machine.c](hosts/c/machine.c) does that with simulated motors, and is the place to start
@@ -65,20 +65,40 @@ sales, at 2.40 coins a sale. Paying with the largest coins that work emptied one
 On a desktop processor, planning $19.95 from four tubes of 80 takes under a millisecond, and €99.99
 from sixteen tubes of 255 under 0.2 s. The time grows with the amount, with the coins in a tube, and
 with the square of the number of tubes: $500 from four tubes of 65,535, pennies included, takes 5 s.
+A plan that uses a reserve and comes near a fistful takes about twice as long, as it searches again.
 
 ## What's proved
-These hold for any amount and any tubes, when `scratch` and `drops` have the sizes above:
+These hold for any amount and any tubes, when `scratch` is at least the size above and `drops` has
+one entry for each tube:
 - A plan adds up to exactly what's owed. It takes no more coins than a tube holds, and none from a
   jammed tube.
 - If any combination of the coins works, there's a plan.
 - A plan leaves every reserve alone if any payout could. It then has at most 4.5 times as many coins
   as the smallest such payout. Otherwise it has at most 4.5 times as many as the smallest of all.
-- No exact payout is better than the plan, by the rule under "How it chooses".
+- A plan leaves each tube that it uses at least ten above its reserve, if a payout with at most one
+  more coin could.
+- A plan is a best payout by the rule under "How it chooses". It takes more reserve coins than it
+  has to only by that rule's exception.
 - `change_can_pay` says yes exactly when `change_plan` would succeed.
 
 With other sizes the call fails and says which was wrong, and a plan that fails leaves `drops` all
-zeros. Every call returns, without a panic or an allocation. `change_scratch_size` never asks for
-more than its formula.
+zeros. Every call returns, without a panic or an allocation.
 
-Only tested: which of two equally good payouts is picked, whether the points are a good policy, and
-all of the C, including the recovery from a jam. The library can't know if the counts are wrong.
+`change_scratch_size` gives exactly its formula. What it gives for one amount is enough for any
+smaller one, however the counts, reserves and jams change, and if tubes are taken out. A new kind of
+coin may need more.
+
+**Where the proofs stop.** They're about one call of the Stet code, and trust the compiler and its
+generated C. They don't limit a call's time. C has to pass true sizes, and the library can't know if
+the counts are wrong. Buffers that overlap are checked for on every call, which then traps.
+
+**Only tested:**
+- Which of two equally good payouts is picked, against a model that tries every payout. If the two
+  differ in size, that can also decide whether the exception applies.
+- Whether the points are a good policy, by the simulation.
+- All of the C, including the recovery from a jam and the example above.
+- That a release links with nothing but `memset`, and that its stack bound and an optimized caller's
+  frame come to under 2 KB ([test/bare.sh](test/bare.sh)). For Arm, only the archive's list of needs
+  is checked, and nothing is linked or run.
+
+The times above were measured by hand.
