@@ -22,8 +22,8 @@
    down to its reserve too, once some reserve has to be used.
 6. **A straight answer.** What I'm told before the sale is what happens after it, if the tubes
    haven't changed.
-7. **Sized once.** Scratch for the most change that I give is enough for any smaller amount, whatever
-   the stock, and whichever tubes are jammed or taken out.
+7. **Sized once.** Scratch for the most change that I give is enough for any smaller amount,
+   whatever the stock, and whichever tubes are jammed or taken out.
 
 ## Other rules
 - A reserve never blocks a sale: change counts as possible even if it needs reserve coins.
