@@ -85,6 +85,17 @@ test "once a reserve has to be used, it isn't spared at the price of a fistful" 
   expect planned(375, tubes) == [0, 0, 3, 3]
 }
 
+test "avoiding a fistful doesn't spend the last dime when two nickels would do" {
+  // With 70 nickels, a dollar and 62 of them would take the fewest reserve coins.
+  tubes = reserved_tubes([(5, each(20, 70), 5), (10, 1, each(0, 5)), (100, 5, 5)])
+  expect planned(410, tubes) == [2, 0, 4]
+}
+
+test "avoiding a fistful doesn't take a reserve dime when another tube has one to spare" {
+  tubes = reserved_tubes([(1, 250, 5), (10, 1, 5), (10, 6, 5), (100, 5, 5)])
+  expect planned(410, tubes) == [0, 0, 1, 4]
+}
+
 test "a fistful is more than 4.5 times the fewest coins that would do" {
   // Either way, the 100 has to come out of its reserve.
   expect planned(108, reserved_tubes([(100, 1, 1), (8, 1, 1), (1, 60, 0)])) == [1, 0, 8]
