@@ -121,19 +121,17 @@ export fn plan(owed: u32, tubes: [Tube], edit scratch: [Cost], edit drops: [u16]
     rules.every_coin_counts(tubes, drops, tubes.size)
   }
 
-  // Whatever the points say, one more coin is never too much to keep every tube from running low.
+  // Whatever the points say, one more coin is never too much to spare a low tube, if that's at no
+  // other low tube's expense.
   claim every other: List<u16> {
     if has_room
         and rules.is_exact_payout(owed, tubes, other)
-        and rules.spares_low_tubes(tubes, other, tubes.size)
+        and rules.is_as_gentle(tubes, other, drops, tubes.size)
         and other.sum() <= drops.sum() + 1 {
-      rules.spares_low_tubes(tubes, drops, tubes.size)
+      rules.is_as_gentle(tubes, drops, other, tubes.size)
     }
   } by {
-    rules.no_reserve_coins(tubes, other)
-    rules.no_reserve_coins(tubes, drops)
-    rules.low_coins_score_more(tubes, other, tubes.size)
-    rules.low_coins_score_more(tubes, drops, tubes.size)
+    rules.gentler_scores_less(tubes, other, drops, tubes.size)
   }
 
   // No payout spares the tubes better, unless the best one uses a reserve and is a fistful. Then

@@ -302,3 +302,24 @@ test "a plan agrees with the model when only the nickels are plentiful" {
     expect_a_best_payout(owed, [nickels, dollars, quarters, more_dollars])
   }
 }
+
+// Many small coins and a few dollars in reserve make for fistfuls. The tubes between them hold the
+// same coin, and are near their reserves.
+fn fistful_prone(first: Tube, second: Tube) -> List<Tube> {
+  reserved_tubes([
+    (2, 120, 5),
+    (10, first.count % 9, first.reserve % 6),
+    (10, second.count % 9, second.reserve % 6),
+    (100, 3, 5),
+  ])
+}
+
+test "no reserve coin is paid while another tube has that coin to spare" (a: Tube, b: Tube) {
+  tubes = fistful_prone(a, b)
+  for owed in u32(0)..=400 by 10 {
+    drops = planned(owed, tubes)
+    above_reserve = [1, 2].map(at => Int(tubes[at].count) - drops[at] - tubes[at].reserve)
+    if drops[1] > 0 and above_reserve[0] < 0 { expect above_reserve[1] <= 0 }
+    if drops[2] > 0 and above_reserve[1] < 0 { expect above_reserve[0] <= 0 }
+  }
+}

@@ -29,13 +29,16 @@ pub spec fn spares_reserves(tubes: [Tube], drops: [u16]) -> Bool {
   every at, tube in tubes { drops[at] == 0 or tube.count - drops[at] >= tube.reserve }
 }
 
-// Whether each of the first `count` tubes is either left alone, or left ten above its reserve.
-pub spec fn spares_low_tubes(tubes: [Tube], drops: [u16], count: Int) -> Bool {
-  require count <= tubes.size, drops.size == tubes.size
+// Whether each of the first `count` tubes gives no more coins to `drops` than to `other`, or else
+// is still left ten above its reserve.
+pub spec fn is_as_gentle(tubes: [Tube], drops: [u16], other: [u16], count: Int) -> Bool {
+  require count <= tubes.size, drops.size == tubes.size, other.size == tubes.size
 
-  every at in 0..count {
-    drops[at] == 0 or tubes[at].count - drops[at] >= tubes[at].reserve + 10
-  }
+  every at in 0..count { is_as_gentle_on(tubes[at], drops[at], other[at]) }
+}
+
+spec fn is_as_gentle_on(tube: Tube, coins: Int, other: Int) -> Bool {
+  coins <= other or tube.count - coins >= tube.reserve + 10
 }
 
 // Whether `drops` has more than 4.5 times as many coins as `other`.
@@ -125,24 +128,29 @@ pub proof fn every_coin_counts(tubes: [Tube], drops: [u16], count: Int) {
   if count > 0 { every_coin_counts(tubes, drops, count - 1) }
 }
 
-pub proof fn low_coins_score_more(tubes: [Tube], drops: [u16], count: Int) {
-  require drops.size == tubes.size, 0 <= count <= tubes.size
+pub proof fn gentler_scores_less(tubes: [Tube], gentle: [u16], other: [u16], count: Int) {
+  require gentle.size == tubes.size, other.size == tubes.size, 0 <= count <= tubes.size
+  require is_as_gentle(tubes, gentle, other, count)
 
-  spec extra =
-    score(:fewest_reserve_coins, tubes, drops, 0, count).points - 2 * drops[..count].sum()
-  claim if spares_low_tubes(tubes, drops, count) { extra == 0 } else { extra >= 3 }
+  spec low = score(:fewest_reserve_coins, tubes, gentle, 0, count)
+  spec high = score(:fewest_reserve_coins, tubes, other, 0, count)
+  spec saved = high.points - low.points + 2 * (gentle[..count].sum() - other[..count].sum())
+  claim low.counted_coins <= high.counted_coins
+  claim saved >= if is_as_gentle(tubes, other, gentle, count) { 0 } else { 3 }
 
   if count > 0 {
-    low_coins_score_more(tubes, drops, count - 1)
-    last_coin_decides(tubes[count - 1], drops[count - 1])
+    at = count - 1
+    gentler_scores_less(tubes, gentle, other, at)
+    low_coins_score_more(tubes[at], min(gentle[at], other[at]), max(gentle[at], other[at]))
   }
 }
 
-proof fn last_coin_decides(tube: Tube, coins: Int) {
-  require coins >= 0
+// Further coins score just 2 each if they leave the tube well stocked, and otherwise 3 more in all.
+proof fn low_coins_score_more(tube: Tube, fewer: Int, coins: Int) {
+  require 0 <= fewer <= coins
 
-  spec extra = points_from(tube, coins) - 2 * coins
-  claim if coins == 0 or tube.count - coins >= tube.reserve + 10 { extra == 0 } else { extra >= 3 }
+  spec extra = points_from(tube, coins) - points_from(tube, fewer) - 2 * (coins - fewer)
+  claim if is_as_gentle_on(tube, coins, fewer) { extra == 0 } else { extra >= 3 }
 
-  if coins > 0 { last_coin_decides(tube, coins - 1) }
+  if fewer < coins { low_coins_score_more(tube, fewer, coins - 1) }
 }
