@@ -19,7 +19,8 @@
 4. **Reserves.** My reserves aren't touched if some payout could leave them all alone.
 5. **Scarce coins.** A tube that's running low is spared, but not at the price of a fistful: more
    than 4.5 times the coins of the smallest payout that rule 4 allows. That goes for a tube that's
-   down to its reserve too, once some reserve has to be used.
+   down to its reserve too, once some reserve has to be used. If well stocked tubes can stand in for
+   it, one more coin is never too high a price.
 6. **A straight answer.** What I'm told before the sale is what happens after it, if the tubes
    haven't changed.
 7. **Sized once.** Scratch for the most change that I give is enough for any smaller amount,

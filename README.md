@@ -56,7 +56,8 @@ tube has above its reserve, just before it drops:
 | 3 or fewer | 9 | a dollar gives way to four quarters, but a quarter doesn't to five nickels |
 
 There's one exception. If that payout uses a reserve anyway, and is a fistful of more than 4.5 times
-the fewest coins that would do, it pays with the fewest coins, and among those the fewest points.
+the fewest coins that would do, it goes by points first, and by reserve coins only to settle a tie.
+That's never such a fistful, and a dime in reserve still gives way to two nickels.
 
 In [a simulation](hosts/c/trading.c) of 75,000 customers, that emptied a tube 43 times and lost 43
 sales, at 2.40 coins a sale. Paying with the largest coins that work emptied one 1,662 times and lost
@@ -75,8 +76,8 @@ one entry for each tube:
 - If any combination of the coins works, there's a plan.
 - A plan leaves every reserve alone if any payout could. It then has at most 4.5 times as many coins
   as the smallest such payout. Otherwise it has at most 4.5 times as many as the smallest of all.
-- A plan leaves each tube that it uses at least ten above its reserve, if a payout with at most one
-  more coin could.
+- A plan never leaves a tube less than ten above its reserve if a payout with at most one more coin
+  could take fewer from it. That payout may only take more from tubes that stay ten above theirs.
 - A plan is a best payout by the rule under "How it chooses". It takes more reserve coins than it
   has to only by that rule's exception.
 - `change_can_pay` says yes exactly when `change_plan` would succeed.

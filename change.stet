@@ -70,8 +70,9 @@ export fn can_pay(owed: u32, tubes: [Tube], edit scratch: [Cost]) -> Bool fails 
 //
 // Of all the exact payouts, it picks one that takes the fewest coins out of reserves. Among
 // those, it prefers few coins, but will drop some more to spare a tube that's running low. If that
-// payout uses a reserve anyway, and has more than 4.5 times the fewest coins that would do, it pays
-// with the fewest coins instead.
+// payout uses a reserve anyway, and has more than 4.5 times the fewest coins that would do, it
+// weighs reserve coins like any that are nearly out. The result is never such a fistful, and still
+// spares a low tube or a reserve if a few more coins will do.
 //
 // If a tube jams partway, update the counts, set its `is_jammed`, and plan what's still owed.
 export fn plan(owed: u32, tubes: [Tube], edit scratch: [Cost], edit drops: [u16]) fails Problem {
@@ -118,7 +119,8 @@ export fn plan(owed: u32, tubes: [Tube], edit scratch: [Cost], edit drops: [u16]
     rules.points_follow_coins(:fewest_reserve_coins, tubes, other, tubes.size)
     rules.points_follow_coins(:fewest_reserve_coins, tubes, drops, tubes.size)
     rules.every_coin_counts(tubes, other, tubes.size)
-    rules.every_coin_counts(tubes, drops, tubes.size)
+    rules.points_follow_coins(:fewest_points, tubes, other, tubes.size)
+    rules.points_follow_coins(:fewest_points, tubes, drops, tubes.size)
   }
 
   // Whatever the points say, one more coin is never too much to spare a low tube, if that's at no
@@ -134,14 +136,16 @@ export fn plan(owed: u32, tubes: [Tube], edit scratch: [Cost], edit drops: [u16]
     rules.gentler_scores_less(tubes, other, drops, tubes.size)
   }
 
-  // No payout spares the tubes better, unless the best one uses a reserve and is a fistful. Then
-  // no payout is smaller.
+  // No payout spares the reserves better, unless the best one uses some and is a fistful. Then no
+  // payout has fewer points.
   claim if succeeds {
     rules.is_best(:fewest_reserve_coins, owed, tubes, drops)
-      or (rules.is_best(:fewest_coins, owed, tubes, drops) and any passed_over: List<u16> {
+      or (rules.is_best(:fewest_points, owed, tubes, drops) and any passed_over: List<u16> {
         rules.is_best(:fewest_reserve_coins, owed, tubes, passed_over)
           and not rules.spares_reserves(tubes, passed_over)
-          and rules.is_fistful(passed_over, drops)
+          and any smaller: List<u16> {
+            rules.is_exact_payout(owed, tubes, smaller) and rules.is_fistful(passed_over, smaller)
+          }
       })
   }
 
@@ -176,7 +180,8 @@ export fn plan(owed: u32, tubes: [Tube], edit scratch: [Cost], edit drops: [u16]
   proof search.no_payout_is_cheaper(:fewest_coins, owed, tubes, drops)
   smallest = search.lowest_cost(:fewest_coins, owed, tubes, edit scratch)
   if cost.is_fistful(coins, smallest.counted_coins) {
-    _ = search.write_cheapest(:fewest_coins, owed, tubes, edit scratch, edit drops)
-    proof rules.every_coin_counts(tubes, drops, tubes.size)
+    proof search.smallest_is_payable(owed, tubes)
+    proof search.no_payout_is_cheaper(:fewest_points, owed, tubes, drops)
+    _ = search.write_cheapest(:fewest_points, owed, tubes, edit scratch, edit drops)
   }
 }

@@ -255,11 +255,16 @@ fn model_handful(drops: [u16]) -> Int { drops.sum(coins => Int(coins)) }
 // The payouts are listed in the order that breaks ties, and `min_by` takes the first.
 fn model_plan(tubes: [Tube], payouts: [List<u16>]) -> List<u16>? {
   sparing = try payouts.min_by(payout => model_cost(tubes, payout))
-  smallest = try payouts.min_by(payout => (model_handful(payout), model_cost(tubes, payout).1))
+  fewest_coins = try payouts.map(payout => model_handful(payout)).min()
 
   uses_a_reserve = model_cost(tubes, sparing).0 > 0
-  is_fistful = F64(model_handful(sparing)) > 4.5 * F64(model_handful(smallest))
-  if uses_a_reserve and is_fistful { smallest } else { sparing }
+  is_fistful = F64(model_handful(sparing)) > 4.5 * F64(fewest_coins)
+  if not (uses_a_reserve and is_fistful) { return sparing }
+
+  payouts.min_by(payout => {
+    (reserve_coins, points) = model_cost(tubes, payout)
+    (points, reserve_coins)
+  })
 }
 
 fn expect_a_best_payout(owed: u32, tubes: [Tube]) {
@@ -322,4 +327,8 @@ test "no reserve coin is paid while another tube has that coin to spare" (a: Tub
     if drops[1] > 0 and above_reserve[0] < 0 { expect above_reserve[1] <= 0 }
     if drops[2] > 0 and above_reserve[1] < 0 { expect above_reserve[0] <= 0 }
   }
+}
+
+test "a plan agrees with the model when it has to avoid a fistful" (a: Tube, b: Tube, owed: u8) {
+  expect_a_best_payout(u32(owed) * 2, fistful_prone(a, b))
 }

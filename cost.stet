@@ -15,19 +15,21 @@ const nearly_out_points = 9
 const low_margin = 10
 const nearly_out_margin = 3
 
-// Which coins a search counts, and so keeps as few as it can.
-pub type Goal = fewest_reserve_coins | fewest_coins
+// What a search keeps as low as it can. Points settle a tie in either count of coins, and reserve
+// coins settle a tie in points.
+pub type Goal = fewest_reserve_coins | fewest_coins | fewest_points
 
-// What a payout costs the machine and its customer. Lower is better, and no saving in points makes
-// up for one more of the coins that are counted.
+// What a payout costs the machine and its customer. Lower is better. The coins that are counted are
+// those out of reserves, or all of them in a search for the smallest payout.
 pub data Cost { counted_coins: Int, points: Int }
 
 pub const free = Cost { counted_coins: 0, points: 0 }
 
 // Stands for an amount that can't be paid. Any real cost is lower.
-pub const unpayable = Cost { counted_coins: Int.max_value(), points: 0 }
+pub const unpayable = Cost { counted_coins: Int.max_value(), points: Int.max_value() }
 
-pub fn Cost.is_below(self, other: Cost) -> Bool {
+pub fn Cost.is_below(self, other: Cost, goal: Goal) -> Bool {
+  if goal == :fewest_points and @points != other.points { return @points < other.points }
   if @counted_coins != other.counted_coins { return @counted_coins < other.counted_coins }
   @points < other.points
 }
@@ -55,7 +57,7 @@ pub fn of_dropping(goal: Goal, tube: Tube, coins: u16) -> Cost {
 
   Cost {
     counted_coins: match goal {
-      :fewest_reserve_coins => taken_below(tube, coins, reserve)
+      :fewest_reserve_coins | :fewest_points => taken_below(tube, coins, reserve)
       :fewest_coins => Int(coins)
     },
     points: plentiful * plentiful_points + low * low_points + nearly_out * nearly_out_points,

@@ -36,7 +36,11 @@ pub spec fn up_to(
 
   of_rest = of(goal, others, unit, rest) else return with_fewer
   with_most = adding(goal, of_rest, tube, most)
-  if with_fewer is some(score) and is_at_most(score, with_most) { with_fewer } else { with_most }
+  if with_fewer is some(score) and is_at_most(goal, score, with_most) {
+    with_fewer
+  } else {
+    with_most
+  }
 }
 
 pub spec fn adding(goal: Goal, score: Score, tube: Tube, coins: Int) -> Score {
@@ -94,7 +98,7 @@ pub proof fn misses_nothing(goal: Goal, tubes: [Tube], drops: [u16], count: Int,
   spec amount = units_paid(tubes, drops, count, unit)
   claim amount >= 0 and amount * unit == rules.paid(tubes, drops, 0, count)
   claim of(goal, tubes[..count], unit, amount) is some(found)
-    and is_at_most(found, rules.score(goal, tubes, drops, 0, count))
+    and is_at_most(goal, found, rules.score(goal, tubes, drops, 0, count))
 
   if count > 0 {
     at = count - 1
@@ -121,7 +125,7 @@ proof fn tries_each_share(
   require 0 <= coins <= most, coins * (tube.value / unit) <= amount
   claim if of(goal, others, unit, amount - coins * (tube.value / unit)) is some(of_rest) {
     up_to(goal, others, tube, most, unit, amount) is some(found)
-      and is_at_most(found, adding(goal, of_rest, tube, coins))
+      and is_at_most(goal, found, adding(goal, of_rest, tube, coins))
   }
 
   if coins < most {

@@ -51,18 +51,27 @@ pub spec fn is_best(goal: Goal, owed: Int, tubes: [Tube], drops: [u16]) -> Bool 
   }
 }
 
-// Whether `drops` has fewer than `other` of the coins that count, or as many and no more points.
+// Whether `drops` meets the goal at least as well as `other`.
 pub spec fn is_as_good(goal: Goal, tubes: [Tube], drops: [u16], other: [u16]) -> Bool {
   require drops.size == tubes.size, other.size == tubes.size
 
-  is_at_most(score(goal, tubes, drops, 0, tubes.size), score(goal, tubes, other, 0, tubes.size))
+  is_at_most(
+    goal,
+    score(goal, tubes, drops, 0, tubes.size),
+    score(goal, tubes, other, 0, tubes.size),
+  )
 }
 
 // A Cost whose numbers have no limit.
 pub spec data Score { counted_coins: Int, points: Int }
 
-pub spec fn is_at_most(a: Score, b: Score) -> Bool {
-  a.counted_coins < b.counted_coins or (a.counted_coins == b.counted_coins and a.points <= b.points)
+pub spec fn is_at_most(goal: Goal, a: Score, b: Score) -> Bool {
+  if goal == :fewest_points {
+    a.points < b.points or (a.points == b.points and a.counted_coins <= b.counted_coins)
+  } else {
+    a.counted_coins < b.counted_coins
+      or (a.counted_coins == b.counted_coins and a.points <= b.points)
+  }
 }
 
 // The score of the coins that are dropped from the tubes in `from..to`.
@@ -78,7 +87,7 @@ pub spec fn score(goal: Goal, tubes: [Tube], drops: [u16], from: Int, to: Int) -
 // How many of the coins that are dropped count against the goal.
 pub spec fn counted_from(goal: Goal, tube: Tube, coins: Int) -> Int {
   match goal {
-    :fewest_reserve_coins => reserve_coins_from(tube, coins)
+    :fewest_reserve_coins | :fewest_points => reserve_coins_from(tube, coins)
     :fewest_coins => coins
   }
 }

@@ -175,7 +175,7 @@ fn choose(goal: Goal, tubes: [Tube], at: Size, unit: Unit, others: [Cost], amoun
     if others[rest] == unpayable { continue }
 
     total = others[rest].plus(cost.of_dropping(goal, tube, coins))
-    if total.is_below(best.cost) { best = Choice { coins, cost: total } }
+    if total.is_below(best.cost, goal) { best = Choice { coins, cost: total } }
   }
 
   proof lowest.too_many_coins(goal, tubes[..at], tube, coins, tube.available(), unit, amount)

@@ -19,6 +19,20 @@ test "of the payouts with the fewest coins, one that spares a low tube wins" {
   expect searched(:fewest_coins, 50, tubes) == ([0, 2], 2)
 }
 
+test "by points alone, a reserve dime gives way to two nickels, but a dollar doesn't to twenty" {
+  tubes = [
+    Tube { value: 100, count: 5, reserve: 5 },
+    Tube { value: 10, count: 5, reserve: 5 },
+    Tube { value: 5, count: 60, reserve: 5 },
+  ]
+  expect searched(:fewest_points, 110, tubes) == ([1, 0, 2], 1)
+}
+
+test "of the payouts with the fewest points, one that spares a reserve wins" {
+  tubes = [Tube { value: 10, count: 5, reserve: 5 }, Tube { value: 10, count: 6, reserve: 5 }]
+  expect searched(:fewest_points, 10, tubes) == ([0, 1], 0)
+}
+
 test "the quick bound on a handful goes by the largest coin" {
   tubes = [Tube { value: 5, count: 70 }, Tube { value: 100, count: 5 }, Tube { value: 0, count: 0 }]
   expect coins_at_least(375, tubes) == 4 and coins_at_least(400, tubes) == 4

@@ -5,10 +5,28 @@ part of search
 pub proof fn no_payout_is_cheaper(goal: Goal, owed: u32, tubes: [Tube], drops: [u16]) {
   require rules.is_exact_payout(owed, tubes, drops)
   claim lowest_score(goal, owed, tubes) is some(found)
-    and rules.is_at_most(found, rules.score(goal, tubes, drops, 0, tubes.size))
+    and rules.is_at_most(goal, found, rules.score(goal, tubes, drops, 0, tubes.size))
 
   unit = common_unit(tubes)
   lowest.misses_nothing(goal, tubes, drops, tubes.size, unit)
+}
+
+// The lowest score for coins is the size of a real payout, since the search could write it out.
+pub proof fn smallest_is_payable(owed: u32, tubes: [Tube]) {
+  require lowest_score(:fewest_coins, owed, tubes) is not none
+  claim lowest_score(:fewest_coins, owed, tubes) is some(found) and any drops: List<u16> {
+    rules.is_exact_payout(owed, tubes, drops) and drops.sum() == found.counted_coins
+  }
+
+  rules.every_coin_counts(tubes, smallest_payout(owed, tubes), tubes.size)
+}
+
+spec fn smallest_payout(owed: u32, tubes: [Tube]) -> List<u16> {
+  require lowest_score(:fewest_coins, owed, tubes) is not none
+
+  var row = List.filled(row_size(owed, tubes), free), drops = List.filled(tubes.size, u16(0))
+  _ = write_cheapest(:fewest_coins, owed, tubes, edit row, edit drops)
+  drops
 }
 
 // Filling in one more tube's share adds it to the totals for the tubes after it.
