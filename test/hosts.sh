@@ -6,7 +6,7 @@ stet build --lib c --freestanding change.stet -o dist/c
 cc -O2 -ffreestanding -c dist/c/change_rt.c -o dist/change_rt.o
 
 build() {
-  cc -O2 -Wall -Wextra -Werror -iquote dist/c "hosts/c/$1.c" hosts/c/machine.c \
+  cc -O2 -Wall -Wextra -Werror $2 -iquote dist/c "hosts/c/$1.c" hosts/c/machine.c \
     dist/change_rt.o dist/c/libchange.a -o "dist/$1"
 }
 
@@ -18,7 +18,7 @@ build trading
 dist/trading > dist/trading.out || { cat dist/trading.out; exit 1; }
 diff hosts/c/trading.expected dist/trading.out  # README.md quotes these figures.
 
-build limits
+build limits -DNDEBUG  # Firmware ships without its asserts.
 dist/limits
 
 # Callers start by copying the example in README.md.

@@ -4,6 +4,7 @@
 #include <time.h>
 #include "change.h"
 #include "check.h"
+#include "machine.h"
 
 enum { MAX_TUBES = 16 };
 
@@ -51,8 +52,15 @@ static void refuses_wrong_buffers(void) {
   CHECK(answer.failed == change_Problem_scratch_too_small);
 }
 
+// The sample machine's scratch is sized for multiples of 5 cents, so it's too small for pennies.
+static void turns_down_a_sale_without_enough_scratch(void) {
+  Machine empty = {.tubes = {{.value = 1}, {.value = 10}, {.value = 25}, {.value = 100}}};
+  CHECK(!machine_can_pay(&empty, 500));
+}
+
 int main(void) {
   refuses_wrong_buffers();
+  turns_down_a_sale_without_enough_scratch();
 
   change_Tube usual[] = {
     {.value = 5, .count = 80, .reserve = 5},
