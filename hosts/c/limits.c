@@ -58,8 +58,27 @@ static void turns_down_a_sale_without_enough_scratch(void) {
   CHECK(!machine_can_pay(&empty, 500));
 }
 
+// Firmware that reads `.ok` and overlooks `.kind` mustn't be promised change that it won't get.
+static void says_yes_only_if_a_plan_follows(void) {
+  change_Cost cells[40];
+  uint16_t drops[2];
+  for (uint32_t value = 0; value <= 10; value++) {
+    change_TubeSlice tubes = {(change_Tube[]){{.value = value, .count = 3}, {.value = 10, .count = 2}}, 2};
+    // A negative amount, from a sale without enough credit, arrives as a huge one.
+    for (int owed = -10; owed <= 60; owed++) {
+      for (size_t size = 0; size <= 40; size++) {
+        change_MutableCostSlice scratch = {cells, size};
+        change_NothingOrProblem planned =
+            change_plan(owed, tubes, scratch, (change_MutableU16Slice){drops, 2});
+        CHECK(change_can_pay(owed, tubes, scratch).ok == (planned.kind == change_NothingOrProblem_ok));
+      }
+    }
+  }
+}
+
 int main(void) {
   refuses_wrong_buffers();
+  says_yes_only_if_a_plan_follows();
   turns_down_a_sale_without_enough_scratch();
 
   change_Tube usual[] = {
