@@ -33,7 +33,7 @@ dist/vend   # 0 nickels, 3 dimes, 0 quarters
 
 | Call | What it does |
 |-|-|
-| `change_can_pay(owed, tubes, scratch)` | Says before a sale whether exact change is possible. The answer is in `.ok`, if `.kind` is `change_BoolOrProblem_ok`. |
+| `change_can_pay(owed, tubes, scratch)` | Says before a sale whether exact change is possible. The answer is in `.ok`. If `scratch` is too small, `.kind` is `change_BoolOrProblem_failed`, and `.ok` is false. |
 | `change_plan(owed, tubes, scratch, drops)` | Fills in how many coins to drop from each tube. It fails with `no_exact_change`, `scratch_too_small` or `wrong_drops_size`. |
 | `change_scratch_size(owed, tubes)` | Says how many 16-byte entries `scratch` needs: `owed / unit + 1`, where `unit` is the greatest common divisor of the coins' values. Ask once, for the most change that you give. |
 

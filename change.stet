@@ -10,11 +10,13 @@ import ./rules
 import ./search
 import ./tube { Tube, Unit }
 
+// In C, a failure of `can_pay` shares a byte with its answer. So its only one, `scratch_too_small`,
+// has to come first: that makes it 0, which firmware that overlooks the failure reads as a no.
 pub type Problem =
-  // No combination of the coins on hand makes the amount.
-  | no_exact_change
   // `scratch` is shorter than `scratch_size` says it has to be.
   | scratch_too_small
+  // No combination of the coins on hand makes the amount.
+  | no_exact_change
   // `drops` doesn't have exactly one entry for each tube.
   | wrong_drops_size
 

@@ -15,7 +15,7 @@ bool machine_can_pay(const Machine *machine, uint32_t owed) {
   if (owed > MAX_CHANGE) return false;
   change_BoolOrProblem answer = change_can_pay(owed, tubes_of(machine), scratch);
   assert(answer.kind == change_BoolOrProblem_ok);  // The scratch is enough for MAX_CHANGE.
-  return answer.ok;
+  return answer.kind == change_BoolOrProblem_ok && answer.ok;
 }
 
 // Stands in for a motor and its exit sensor. Returns whether a coin came out.
