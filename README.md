@@ -97,9 +97,10 @@ the counts are wrong. Buffers that overlap are checked for on every call, which 
 - Which of two equally good payouts is picked, against a model that tries every payout. If the two
   differ in size, that can also decide whether the exception applies.
 - Whether the points are a good policy, by the simulation.
-- All of the C, including the recovery from a jam and the example above.
+- All of the C, including the recovery from a jam, the check for overlap, the example above, and
+  that `.ok` is false when `change_can_pay` fails.
 - That a release links with nothing but `memset`, and that its stack bound and an optimized caller's
   frame come to under 2 KB ([test/bare.sh](test/bare.sh)). For Arm, only the archive's list of needs
-  is checked, and nothing is linked or run.
+  and its stack bound are checked, and nothing is linked or run.
 
 The times above were measured by hand.

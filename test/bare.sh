@@ -19,6 +19,7 @@ cc -O2 -ffreestanding -DCALLER_STACK=128 -Werror=stack-usage=128 -iquote $out/na
 # There may be no linker for Arm, so its archive is only read. Names that begin with change_ are
 # the library's own.
 stet release change.stet --lib c --freestanding --target aarch64-linux-gnu -o $out/arm
+cc -fsyntax-only -ffreestanding -DCALLER_STACK=128 -iquote $out/arm hosts/c/bare.c  # Its stack bounds.
 nm -u $out/arm/libchange.a > $out/arm/undefined
 needs=$(awk 'NF == 2 && $2 !~ /^change_/ { print $2 }' $out/arm/undefined | sort -u)
 if [ "$needs" != memset ]; then

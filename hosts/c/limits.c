@@ -1,4 +1,5 @@
 // Calls the library as no real machine would: with the largest numbers, and with wrong buffers.
+#include <setjmp.h>
 #include <stdlib.h>
 #include <string.h>
 #include <time.h>
@@ -52,6 +53,44 @@ static void refuses_wrong_buffers(void) {
   CHECK(answer.failed == change_Problem_scratch_too_small);
 }
 
+static jmp_buf stopped_at;
+
+// The library calls this just before it traps.
+static void escape(const char *reason) {
+  (void)reason;
+  longjmp(stopped_at, 1);
+}
+
+static bool can_pay_stops(change_TubeSlice tubes, change_MutableCostSlice scratch) {
+  if (setjmp(stopped_at)) return true;
+  change_can_pay(5, tubes, scratch);
+  return false;
+}
+
+static bool plan_stops(change_TubeSlice tubes, change_MutableCostSlice scratch, uint16_t *drop) {
+  if (setjmp(stopped_at)) return true;
+  change_plan(5, tubes, scratch, (change_MutableU16Slice){drop, 1});
+  return false;
+}
+
+static void stops_if_buffers_overlap(void) {
+  struct { change_Cost cells[2]; change_Tube tube; uint16_t drop; } memory = {.tube = {.value = 5, .count = 9}};
+  change_TubeSlice tubes = {&memory.tube, 1};
+  change_MutableCostSlice scratch = {memory.cells, 2}, too_long = {memory.cells, 3};
+  uint16_t apart;
+
+  change_on_stop = escape;
+  CHECK(can_pay_stops(tubes, too_long));
+  CHECK(plan_stops(tubes, too_long, &apart));
+  CHECK(plan_stops(tubes, scratch, &memory.tube.count));
+  CHECK(plan_stops(tubes, scratch, (uint16_t *)&memory.cells[1]));
+
+  // Buffers that only touch are fine.
+  CHECK(!can_pay_stops(tubes, scratch) && !plan_stops(tubes, scratch, &memory.drop));
+  CHECK(memory.drop == 1 && memory.tube.count == 9);
+  change_on_stop = NULL;
+}
+
 // The sample machine's scratch is sized for multiples of 5 cents, so it's too small for pennies.
 static void turns_down_a_sale_without_enough_scratch(void) {
   Machine empty = {.tubes = {{.value = 1}, {.value = 10}, {.value = 25}, {.value = 100}}};
@@ -78,6 +117,7 @@ static void says_yes_only_if_a_plan_follows(void) {
 
 int main(void) {
   refuses_wrong_buffers();
+  stops_if_buffers_overlap();
   says_yes_only_if_a_plan_follows();
   turns_down_a_sale_without_enough_scratch();
 
