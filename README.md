@@ -61,7 +61,8 @@ That's never such a fistful, and a dime in reserve still gives way to two nickel
 
 In [a simulation](hosts/c/trading.c) of 75,000 customers, that emptied a tube 43 times and lost 43
 sales, at 2.40 coins a sale. Paying with the largest coins that work emptied one 1,662 times and lost
-64 sales, at 2.28 coins. The gain in sales depends on the loading, and for some there's a small loss.
+64 sales, at 2.28 coins. But fewer empty tubes don't always mean more sales. Loaded with 40 each of
+nickels, dimes and quarters, and no dollars, it lost 398 sales where the largest coins lost 257.
 
 On a desktop processor, planning $19.95 from four tubes of 80 takes under a millisecond, and €99.99
 from sixteen tubes of 255 under 0.2 s. The time grows with the amount, with the coins in a tube, and

@@ -7,13 +7,18 @@
 enum { ROUNDS = 500, CUSTOMERS_PER_ROUND = 150, TUBE_CAPACITY = 80, RESERVE = 4 };
 
 // How many coins the operator loads. The rounds take turns, so that each tube gets to run low.
-static const uint16_t loadings[][TUBE_COUNT] = {
-  {60, 40, 60, 30}, {80, 20, 80, 30}, {20, 70, 80, 20}, {70, 60, 30, 30}, {70, 30, 80, 15},
-};
+typedef struct { int size; uint16_t counts[5][TUBE_COUNT]; } Loadings;
 
-static Machine restocked(int round) {
+static const Loadings mixed = {5, {
+  {60, 40, 60, 30}, {80, 20, 80, 30}, {20, 70, 80, 20}, {70, 60, 30, 30}, {70, 30, 80, 15},
+}};
+
+// Here the quarters run low too, and sparing them uses up the small coins.
+static const Loadings no_dollars = {1, {{40, 40, 40, 0}}};
+
+static Machine restocked(const Loadings *loadings, int round) {
   static const uint32_t values[TUBE_COUNT] = {5, 10, 25, 100};
-  const uint16_t *counts = loadings[round % (sizeof loadings / sizeof *loadings)];
+  const uint16_t *counts = loadings->counts[round % loadings->size];
   Machine machine = {0};
   for (int i = 0; i < TUBE_COUNT; i++) {
     machine.tubes[i] = (change_Tube){.value = values[i], .count = counts[i], .reserve = RESERVE};
@@ -102,11 +107,11 @@ static uint32_t take_money(Machine *machine) {
 
 typedef struct { long sales, lost_sales, short_payouts, coins, emptied_tubes; } Totals;
 
-static Totals trade(const char *title, Payer *pay, bool has_jams) {
+static Totals trade(const char *title, const Loadings *loadings, Payer *pay, bool has_jams) {
   Totals totals = {0};
   random_state = 1;
   for (int round = 0; round < ROUNDS; round++) {
-    Machine machine = restocked(round);
+    Machine machine = restocked(loadings, round);
     for (int i = 0; has_jams && i < TUBE_COUNT; i++) machine.jams_on_try[i] = random_below(400);
     for (int customer = 0; customer < CUSTOMERS_PER_ROUND; customer++) {
       Machine after = machine;
@@ -131,10 +136,14 @@ static Totals trade(const char *title, Payer *pay, bool has_jams) {
 }
 
 int main(void) {
-  Totals plain = trade("Largest first:", pay_largest_first, false);
-  Totals library = trade("Library:", pay_by_library, false);
-  Totals jammed = trade("Library and jams:", pay_by_library, true);
+  Totals plain = trade("Largest first:", &mixed, pay_largest_first, false);
+  Totals library = trade("Library:", &mixed, pay_by_library, false);
+  Totals jammed = trade("Library and jams:", &mixed, pay_by_library, true);
   CHECK(library.emptied_tubes < plain.emptied_tubes);
   CHECK(library.coins < plain.coins * 1.1);
   CHECK(jammed.short_payouts > 0);  // Otherwise the check of an unpaid remainder never ran.
+
+  puts("With no dollars:");
+  trade("Largest first:", &no_dollars, pay_largest_first, false);
+  trade("Library:", &no_dollars, pay_by_library, false);
 }
