@@ -114,12 +114,7 @@ export fn plan(owed: u32, tubes: [Tube], edit scratch: [Cost], edit drops: [u16]
       rules.spares_reserves(tubes, drops) and not rules.spares_reserves(tubes, other)
     }
   } by {
-    search.no_payout_is_cheaper(:fewest_reserve_coins, owed, tubes, other)
     search.no_payout_is_cheaper(:fewest_coins, owed, tubes, other)
-    rules.no_reserve_coins(tubes, other)
-    rules.no_reserve_coins(tubes, drops)
-    rules.points_follow_coins(:fewest_reserve_coins, tubes, other, tubes.size)
-    rules.points_follow_coins(:fewest_reserve_coins, tubes, drops, tubes.size)
     rules.every_coin_counts(tubes, other, tubes.size)
     rules.points_follow_coins(:fewest_points, tubes, other, tubes.size)
     rules.points_follow_coins(:fewest_points, tubes, drops, tubes.size)
@@ -183,6 +178,8 @@ export fn plan(owed: u32, tubes: [Tube], edit scratch: [Cost], edit drops: [u16]
   smallest = search.lowest_cost(:fewest_coins, owed, tubes, edit scratch)
   if cost.is_fistful(coins, smallest.counted_coins) {
     proof search.smallest_is_payable(owed, tubes)
+
+    // The plan that's being passed over shows that this search will find a payout too.
     proof search.no_payout_is_cheaper(:fewest_points, owed, tubes, drops)
     _ = search.write_cheapest(:fewest_points, owed, tubes, edit scratch, edit drops)
   }
