@@ -1,6 +1,10 @@
 # Notes
 
 ## Open questions
+- **Is the aim fewer empty tubes, or fewer lost sales?** The points go for the first, as the spec
+  asks, and that can cost sales, since sparing a large coin uses up small ones. README.md has a
+  loading that loses half as many again as paying with the largest coins. With no reserves, most of
+  that gap goes. The alternative is to value small coins more, tuned on a real machine's sales.
 - **What should happen when a jam leaves a remainder that can't be paid exactly?** The spec only
   speaks of exact change, so the library refuses, and doesn't offer a near amount. The firmware has
   to settle the rest, as credit or a refund.
@@ -8,7 +12,13 @@
   if that can be avoided, so $2 comes out as forty nickels if only they are above their reserve.
 - **Once a reserve has to be used, is a fistful worse than using more of it?** The spec leaves that
   to the builder, and rule 5 says yes. So with 70 nickels, 5 of each other coin and reserves of 5,
-  $3.75 is six coins out of reserves, and not 55 nickels and one reserve dollar.
+  $3.75 is six coins out of reserves, and not 55 nickels and one reserve dollar. The switch is
+  abrupt: three dollars and 15 nickels would be no fistful either, and would leave the quarters alone.
+  Finding the best of those would take a larger search, and more scratch.
+- **May the order of the tubes decide whether a reserve is spared?** It does if two best payouts tie
+  and just one is a fistful. Owing 1090, with a 1000 and a 90 in reserve, two 45s and sixty 10s, the
+  90 is kept only if the 45s are listed before the 10s. Breaking ties by fewer coins would settle it,
+  but would change ordinary payouts too.
 - **Which processor is the firmware for?** The toolchain builds C libraries for 64-bit processors,
   and not for 32-bit microcontrollers.
 
@@ -35,5 +45,5 @@
 - Of two equally good payouts, the one with fewer coins from the last tube wins, then from the tube
   before that, and so on.
 - A machine with every tube taken out refuses any change, and needs no extra scratch to say so.
-- Owing nothing always succeeds, and drops nothing.
+- Owing nothing succeeds whatever the stock, and drops nothing. It still needs one entry of scratch.
 - Amounts and values are 32-bit, in any one unit. Counts and reserves are 16-bit.

@@ -35,7 +35,7 @@ dist/vend   # 0 nickels, 3 dimes, 0 quarters
 |-|-|
 | `change_can_pay(owed, tubes, scratch)` | Says before a sale whether exact change is possible. The answer is in `.ok`. If `scratch` is too small, `.kind` is `change_BoolOrProblem_failed`, and `.ok` is false. |
 | `change_plan(owed, tubes, scratch, drops)` | Fills in how many coins to drop from each tube. It fails with `no_exact_change`, `scratch_too_small` or `wrong_drops_size`. |
-| `change_scratch_size(owed, tubes)` | Says how many 16-byte entries `scratch` needs: `owed / unit + 1`, where `unit` is the greatest common divisor of the coins' values. Ask once, for the most change that you give. |
+| `change_scratch_size(owed, tubes)` | Says how many 16-byte entries `scratch` needs: `owed / unit + 1`, where `unit` is the greatest common divisor of the coins' values. Ask once, for the most change that you give, with every kind of coin that may be fitted. |
 
 **After a jam,** update the counts, set that tube's `is_jammed`, and plan what's still owed.
 [hosts/c/machine.c](hosts/c/machine.c) does that with simulated motors, and is the place to start

@@ -74,7 +74,7 @@ export fn can_pay(owed: u32, tubes: [Tube], edit scratch: [Cost]) -> Bool fails 
 // those, it prefers few coins, but will drop some more to spare a tube that's running low. If that
 // payout uses a reserve anyway, and has more than 4.5 times the fewest coins that would do, it
 // weighs reserve coins like any that are nearly out. The result is never such a fistful, and still
-// spares a low tube or a reserve if a few more coins will do.
+// spares a low tube or a reserve if well stocked tubes can do it with one more coin.
 //
 // If a tube jams partway, update the counts, set its `is_jammed`, and plan what's still owed.
 export fn plan(owed: u32, tubes: [Tube], edit scratch: [Cost], edit drops: [u16]) fails Problem {
