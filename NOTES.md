@@ -1,26 +1,7 @@
 # Notes
 
 ## Open questions
-- **Is the aim fewer empty tubes, or fewer lost sales?** The points go for the first, as the spec
-  asks, and that can cost sales, since sparing a large coin uses up small ones. README.md has a
-  loading that loses half as many again as paying with the largest coins. With no reserves, most of
-  that gap goes. The alternative is to value small coins more, tuned on a real machine's sales.
-- **What should happen when a jam leaves a remainder that can't be paid exactly?** The spec only
-  speaks of exact change, so the library refuses, and doesn't offer a near amount. The firmware has
-  to settle the rest, as credit or a refund.
-- **Should a reserve be kept even at the price of a fistful?** The spec says that it's never touched
-  if that can be avoided, so $2 comes out as forty nickels if only they are above their reserve.
-- **Once a reserve has to be used, is a fistful worse than using more of it?** The spec leaves that
-  to the builder, and rule 5 says yes. So with 70 nickels, 5 of each other coin and reserves of 5,
-  $3.75 is six coins out of reserves, and not 55 nickels and one reserve dollar. The switch is
-  abrupt: three dollars and 15 nickels would be no fistful either, and would leave the quarters alone.
-  Finding the best of those would take a larger search, and more scratch.
-- **May the order of the tubes decide whether a reserve is spared?** It does if two best payouts tie
-  and just one is a fistful. Owing 1090, with a 1000 and a 90 in reserve, two 45s and sixty 10s, the
-  90 is kept only if the 45s are listed before the 10s. Breaking ties by fewer coins would settle it,
-  but would change ordinary payouts too.
-- **Which processor is the firmware for?** The toolchain builds C libraries for 64-bit processors,
-  and not for 32-bit microcontrollers.
+None.
 
 ## Rules that must always hold
 1. **Exact.** I get exactly the change that I'm owed, or I'm told that it can't be paid.
@@ -34,16 +15,39 @@
 6. **A straight answer.** What I'm told before the sale is what happens after it, if the tubes
    haven't changed.
 7. **Sized once.** Scratch for the most change that I give is enough for any smaller amount,
-   whatever the stock, and whichever tubes are jammed or taken out.
+   whatever the stock, and whichever tubes are jammed or taken out. Scratch that's sized for my
+   prices, kinds and tubes is enough for every credit that taking pieces as told can lead to, however
+   they're routed, and for paying that credit's change or refund.
+8. **My money back.** If the machine takes a piece that it was told to take, and nothing then jams,
+   I can get my whole credit back exactly.
+9. **Assured change.** If my price was assured, I pay with the kinds then taken, stopping once it's
+   covered, and nothing jams, I get exact change.
+10. **No needless refusal.** My money is refused only if the credit already covers the highest price,
+    the new credit wouldn't fit in an amount or couldn't be paid back, or it would reach the highest
+    price and buy nothing with exact change. A call that fails refuses everything, and assures nothing.
 
 ## Other rules
 - A reserve never blocks a sale: change counts as possible even if it needs reserve coins.
 - A tube that's already below its reserve is all reserve. Leaving it untouched counts as leaving its
   reserve alone.
+- A reserve is kept even at the price of a fistful: $2 comes out as forty nickels if only they are
+  above their reserve.
 - Tubes may come in any order, and several may hold the same coin. A value of 0 is a slot with no
   tube, and is never used.
 - Of two equally good payouts, the one with fewer coins from the last tube wins, then from the tube
-  before that, and so on.
+  before that, and so on. If just one of them is a fistful, that can decide whether a reserve is spared.
+- If a jam leaves a remainder that can't be paid exactly, the library offers no near amount. The
+  firmware settles it.
 - A machine with every tube taken out refuses any change, and needs no extra scratch to say so.
 - Owing nothing succeeds whatever the stock, and drops nothing. It still needs one entry of scratch.
 - Amounts and values are 32-bit, in any one unit. Counts and reserves are 16-bit.
+- Reserves never alter which kinds are taken, or which prices are assured.
+- A piece counts as stock for its own refund and sale, unless it goes to the cash box, or its tube is
+  jammed or holds 65,535. Pieces that aren't yet inserted never count as stock for an assurance.
+- A price of 0 is a price like any other, so a piece that can be paid back can always buy it.
+- A wrong kind fails the call even if its tube is jammed, or there are no prices. A slot with no tube
+  holds another value, so a kind whose tube is taken out has to go to the cash box.
+- Asking what to take needs its full scratch at any credit, so a shortage shows while the machine is
+  idle, and not once it holds money.
+- If a call to ask what to take has several faults, it reports the room for answers first, then a
+  kind worth 0, then a kind's tube, and then the scratch.

@@ -64,6 +64,9 @@ sales, at 2.40 coins a sale. Paying with the largest coins that work emptied one
 64 sales, at 2.28 coins. But fewer empty tubes don't always mean more sales. Loaded with 40 each of
 nickels, dimes and quarters, and no dollars, it lost 398 sales where the largest coins lost 257.
 
+**For operators: reserves on large coins can cost sales.** To keep a quarter or a dollar in reserve,
+the machine pays out nickels and dimes, and later customers can't get change without those.
+
 On a desktop processor, planning $19.95 from four tubes of 80 takes under a millisecond, and €99.99
 from sixteen tubes of 255 under 0.2 s. The time grows with the amount, with the coins in a tube, and
 with the square of the number of tubes: $500 from four tubes of 65,535, pennies included, takes 5 s.
