@@ -1,11 +1,14 @@
-// Plans exact change for a vending machine. The firmware keeps the sensors, the motors and the
-// stock counts, and passes in what it knows. The library keeps nothing between calls.
+// Plans exact change for a vending machine, and says which money it may take. The firmware keeps
+// the sensors, the motors and the stock counts, and passes in what it knows. The library keeps
+// nothing between calls.
 
 // A panic or a hang would stop the machine with the customer's money inside.
 must not panic
 must terminate
 
 import ./cost { Cost, unpayable }
+import ./intake
+import ./kind { Kind }
 import ./rules
 import ./search
 import ./tube { Tube, Unit }
@@ -13,12 +16,18 @@ import ./tube { Tube, Unit }
 // In C, a failure of `can_pay` shares a byte with its answer. So its only one, `scratch_too_small`,
 // has to come first: that makes it 0, which firmware that overlooks the failure reads as a no.
 pub type Problem =
-  // `scratch` is shorter than `scratch_size` says it has to be.
+  // `scratch` is shorter than `scratch_size` or `intake_scratch_size` says it has to be.
   | scratch_too_small
   // No combination of the coins on hand makes the amount.
   | no_exact_change
   // `drops` doesn't have exactly one entry for each tube.
   | wrong_drops_size
+  // There isn't room for exactly one answer for each kind, and one for each price.
+  | wrong_answers_size
+  // A kind is worth 0.
+  | wrong_kind_value
+  // A kind's tube doesn't exist, or holds another value.
+  | wrong_kind_tube
 
 // Returns how many entries `scratch` needs in order to pay `owed`, or any smaller amount. That's
 // `owed / unit + 1`, where `unit` is the greatest common divisor of the tubes' values. It stays
@@ -151,7 +160,7 @@ export fn plan(owed: u32, tubes: [Tube], edit scratch: [Cost], edit drops: [u16]
   claim if has_room {
     succeeds or fails :no_exact_change
   } else {
-    not fails :no_exact_change and fails
+    fails :wrong_drops_size or fails :scratch_too_small
   }
 
   // **A straight answer.** `can_pay` makes the same claim.
@@ -183,4 +192,46 @@ export fn plan(owed: u32, tubes: [Tube], edit scratch: [Cost], edit drops: [u16]
     proof search.no_payout_is_cheaper(:fewest_points, owed, tubes, drops)
     _ = search.write_cheapest(:fewest_points, owed, tubes, edit scratch, edit drops)
   }
+}
+
+// Returns how many entries `scratch` needs for `what_to_take`. That's enough at every credit that
+// taking pieces as told can lead to, and for `plan` to pay that credit's change or refund. It stays
+// enough as the stock and the routes change, and as tubes jam or are taken out.
+export fn intake_scratch_size(prices: [u32], kinds: [Kind], tubes: [Tube]) -> Int {
+  claim never allocates
+
+  intake.scratch_size(prices, kinds, tubes)
+}
+
+// Says which money to take. Call it when idle, and after each coin or note, with any coins of the
+// `credit` counted in their tubes. If it fails, every answer is false.
+//
+// `takes[i]` is whether to take one more piece of `kinds[i]`. It's true if the credit is below the
+// highest price, and the new credit fits in an amount and could be paid back. If the new credit
+// reaches the highest price, it also has to buy something with exact change.
+//
+// A credit that didn't come from taking pieces as told needs `scratch_size(credit, tubes)` entries,
+// if that's more than `intake_scratch_size`.
+export fn what_to_take(
+  credit: u32,
+  tubes: [Tube],
+  prices: [u32],
+  kinds: [Kind],
+  edit scratch: [Cost],
+  edit takes: [Bool],
+) fails Problem {
+  claim never allocates
+
+  // Firmware that overlooks a failure mustn't go by the previous answers.
+  takes.fill(false)
+  if takes.size != kinds.size { fail :wrong_answers_size }
+
+  if kinds.any(kind => kind.value == 0) { fail :wrong_kind_value }
+  if not kinds.all(kind => kind.is_routed_rightly(tubes)) { fail :wrong_kind_tube }
+
+  // A small credit could do with less, but a shortage had better show before there's money inside.
+  needed = max(intake_scratch_size(prices, kinds, tubes), scratch_size(credit, tubes))
+  if scratch.size < needed { fail :scratch_too_small }
+
+  intake.decide(credit, tubes, prices, kinds, edit scratch, edit takes)
 }

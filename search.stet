@@ -14,6 +14,9 @@ import ./tube { Tube, Unit }
 // How many coins to take from one tube, and the cost of the whole payout if we do.
 data Choice { coins: u16, cost: Cost }
 
+// Which amounts some tubes can pay, once `find_payable` has filled the row.
+pub data Payable { unit: Unit, row: [Cost] }
+
 // Returns how many costs the row needs, in order to search for a payout of `owed`.
 pub fn row_size(owed: u32, tubes: [Tube]) -> Size { Int(owed / common_unit(tubes)) + 1 }
 
@@ -39,6 +42,20 @@ pub fn lowest_cost(goal: Goal, owed: u32, tubes: [Tube], edit row: [Cost]) -> Co
   amount = Int(owed / unit)
   fill_costs(goal, tubes, unit, edit row[..=amount])
   row[amount]
+}
+
+// Finds all the amounts up to `most` that the tubes can pay, for the price of one search. Returns
+// the unit with which a `Payable` reads them from the row.
+pub fn find_payable(most: u32, tubes: [Tube], edit row: [Cost]) -> Unit {
+  require row.size >= row_size(most, tubes)
+
+  unit = common_unit(tubes)
+  fill_costs(:fewest_reserve_coins, tubes, unit, edit row[..=Int(most / unit)])
+  unit
+}
+
+pub fn Payable.has(self, owed: u32) -> Bool {
+  owed % @unit == 0 and @row[owed / @unit] != unpayable
 }
 
 // Writes the cheapest payout to `drops`, once `lowest_cost` has shown that there is one. Returns

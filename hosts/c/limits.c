@@ -115,11 +115,26 @@ static void says_yes_only_if_a_plan_follows(void) {
   }
 }
 
+// The credit is a whole tube of nickels, so one more can be paid back only if it counts as stock.
+static bool takes_one_more_nickel(uint16_t count) {
+  static change_Cost cells[3 * UINT16_MAX];
+  change_Tube tube = {.value = 5, .count = count};
+  change_Kind nickel = {.value = 5, .tube = {.is_some = true, .value = 0}};
+  uint32_t price = 5 * (count + 1);
+  bool takes;
+  change_NothingOrProblem asked = change_what_to_take(
+      5 * count, (change_TubeSlice){&tube, 1}, (change_U32Slice){&price, 1}, (change_KindSlice){&nickel, 1},
+      (change_MutableCostSlice){cells, 3 * UINT16_MAX}, (change_MutableBoolSlice){&takes, 1});
+  CHECK(asked.kind == change_NothingOrProblem_ok);
+  return takes;
+}
+
 int main(void) {
   refuses_wrong_buffers();
   stops_if_buffers_overlap();
   says_yes_only_if_a_plan_follows();
   turns_down_a_sale_without_enough_scratch();
+  CHECK(takes_one_more_nickel(UINT16_MAX - 1) && !takes_one_more_nickel(UINT16_MAX));
 
   change_Tube usual[] = {
     {.value = 5, .count = 80, .reserve = 5},
