@@ -203,12 +203,17 @@ export fn intake_scratch_size(prices: [u32], kinds: [Kind], tubes: [Tube]) -> In
   intake.scratch_size(prices, kinds, tubes)
 }
 
-// Says which money to take. Call it when idle, and after each coin or note, with any coins of the
-// `credit` counted in their tubes. If it fails, every answer is false.
+// Says which money to take, and for which prices change is assured. Call it when idle, and after
+// each coin or note, with any coins of the `credit` counted in their tubes. If it fails, every
+// answer is false.
 //
 // `takes[i]` is whether to take one more piece of `kinds[i]`. It's true if the credit is below the
 // highest price, and the new credit fits in an amount and could be paid back. If the new credit
 // reaches the highest price, it also has to buy something with exact change.
+//
+// `assured[i]` is whether the tubes as they are now could pay the change for `prices[i]`, however
+// the customer covers it with the kinds that are taken. If it isn't yet covered and no kind is
+// taken, that's false. It speaks of change alone, so a later piece may still be refused.
 //
 // A credit that didn't come from taking pieces as told needs `scratch_size(credit, tubes)` entries,
 // if that's more than `intake_scratch_size`.
@@ -219,12 +224,14 @@ export fn what_to_take(
   kinds: [Kind],
   edit scratch: [Cost],
   edit takes: [Bool],
+  edit assured: [Bool],
 ) fails Problem {
   claim never allocates
 
   // Firmware that overlooks a failure mustn't go by the previous answers.
   takes.fill(false)
-  if takes.size != kinds.size { fail :wrong_answers_size }
+  assured.fill(false)
+  if takes.size != kinds.size or assured.size != prices.size { fail :wrong_answers_size }
 
   if kinds.any(kind => kind.value == 0) { fail :wrong_kind_value }
   if not kinds.all(kind => kind.is_routed_rightly(tubes)) { fail :wrong_kind_tube }
@@ -233,5 +240,5 @@ export fn what_to_take(
   needed = max(intake_scratch_size(prices, kinds, tubes), scratch_size(credit, tubes))
   if scratch.size < needed { fail :scratch_too_small }
 
-  intake.decide(credit, tubes, prices, kinds, edit scratch, edit takes)
+  intake.decide(credit, tubes, prices, kinds, edit scratch, edit takes, edit assured)
 }

@@ -121,10 +121,11 @@ static bool takes_one_more_nickel(uint16_t count) {
   change_Tube tube = {.value = 5, .count = count};
   change_Kind nickel = {.value = 5, .tube = {.is_some = true, .value = 0}};
   uint32_t price = 5 * (count + 1);
-  bool takes;
+  bool takes, assured;
   change_NothingOrProblem asked = change_what_to_take(
       5 * count, (change_TubeSlice){&tube, 1}, (change_U32Slice){&price, 1}, (change_KindSlice){&nickel, 1},
-      (change_MutableCostSlice){cells, 3 * UINT16_MAX}, (change_MutableBoolSlice){&takes, 1});
+      (change_MutableCostSlice){cells, 3 * UINT16_MAX}, (change_MutableBoolSlice){&takes, 1},
+      (change_MutableBoolSlice){&assured, 1});
   CHECK(asked.kind == change_NothingOrProblem_ok);
   return takes;
 }
