@@ -167,3 +167,168 @@ fn problem_with(
 
   none
 }
+
+// The model follows the ticket's words. It really adds each piece to its tube, and follows the
+// customer forwards, a cent at a time.
+
+fn payable_amounts(tubes: [Tube]) -> Set<Int> {
+  var amounts = Set.of([0])
+  for tube in tubes {
+    if tube.is_jammed { continue }
+    for _ in 0..tube.count {
+      amounts.extend(amounts.keys().map(amount => amount + tube.value))
+    }
+  }
+
+  amounts
+}
+
+fn with_piece(take tubes: List<Tube>, kind: Kind) -> List<Tube> {
+  if kind.tube is some(at) and not tubes[at].is_jammed and tubes[at].count < 65_535 {
+    tubes[at].count += 1
+  }
+
+  tubes
+}
+
+fn model_takes(credit: Int, tubes: [Tube], prices: [u32], kind: Kind) -> Bool {
+  highest = prices.max() else return false
+  new_credit = credit + kind.value
+  payable = payable_amounts(with_piece(tubes, kind))
+  credit < highest
+    and new_credit < 1 << 32
+    and payable.has(new_credit)
+    and (new_credit < highest or prices.any(price => payable.has(new_credit - price)))
+}
+
+fn model_assures(credit: Int, tubes: [Tube], price: u32, taken: [u32]) -> Bool {
+  if credit < price and taken.is_empty() { return false }
+
+  payable = payable_amounts(tubes)
+  var to_visit: List<Int> = [credit], seen = Set<Int>()
+  while to_visit.pop() is some(total) {
+    if seen.has(total) { continue }
+    seen.add(total)
+    if total < price {
+      for value in taken { to_visit.push(total + value) }
+    } else if not payable.has(total - price) {
+      return false
+    }
+  }
+
+  true
+}
+
+fn model_answers(credit: u32, tubes: [Tube], prices: [u32], kinds: [Kind]) -> Answers {
+  taken = kinds.filter(kind => model_takes(credit, tubes, prices, kind)).map(kind => kind.value)
+  Answers { taken, assured: prices.filter(price => model_assures(credit, tubes, price, taken)) }
+}
+
+// Small numbers make it likely that the answers are mixed.
+type Small = u8 where it <= 15
+data DrawnTube { value: Small, count: Small, reserve: Small, jam: Small, is_routed_to: Bool }
+
+type Drawn { tubes: List<DrawnTube>, notes: List<Small>, prices: List<Small> }
+  where tubes.size <= 4 and notes.size <= 3 and prices.size <= 4
+
+data Machine { tubes: List<Tube>, prices: List<u32>, kinds: List<Kind> }
+
+// Makes a machine whose amounts are all multiples of `scale`, and at most 15 times it.
+fn Drawn.machine(self, scale: u32) -> Machine {
+  tubes = @tubes.map(tube => Tube {
+    value: tube.value % 7 * scale,
+    count: tube.count % 6,
+    reserve: tube.reserve,
+    is_jammed: tube.jam % 8 == 7,
+  })
+
+  var kinds = @notes.map(note => Kind { value: note * scale })
+  for at, tube in tubes {
+    kinds.push(Kind {
+      value: tube.value,
+      tube: if @tubes[at].is_routed_to { u32(at) } else { none },
+    })
+  }
+
+  kinds.retain(kind => kind.value > 0)
+  Machine { tubes, prices: @prices.map(price => price * scale), kinds }
+}
+
+test "the answers are the model's, at any credit" (drawn: Drawn) {
+  // At the largest scale, 15 is the largest amount, so a new credit often doesn't fit.
+  for scale in [1, u32.max_value() / 15] {
+    Machine { tubes, prices, kinds } = drawn.machine(scale)
+    for units in u32(0)..=15 {
+      credit = units * scale
+      expect ask(credit, tubes, prices, kinds) == model_answers(credit, tubes, prices, kinds)
+    }
+  }
+}
+
+test "the answers are the model's when the amounts have no unit in common" (drawn: Drawn) {
+  tubes = drawn.machine(2).tubes
+  prices = drawn.machine(1).prices
+  kinds = drawn.machine(3).kinds.map(kind => Kind { value: kind.value })
+  for credit in u32(0)..=15 {
+    expect ask(credit, tubes, prices, kinds) == model_answers(credit, tubes, prices, kinds)
+  }
+}
+
+test "the answers are the model's as the usual tubes run out" {
+  tubes = stocked(each(0, 1, 4), each(0, 1, 4), each(0, 3, 20))
+  prices: List<u32> = [135, 60, 125, 99]
+  for credit in u32(0)..=150 by 25 {
+    expect ask(credit, tubes, prices) == model_answers(credit, tubes, prices, usual_kinds)
+  }
+}
+
+// Follows a customer through every way of inserting what's taken, with scratch that was sized once.
+// `promised` is the prices that were assured earlier on, with the kinds that were then taken.
+fn follow(machine: Machine, credit: u32, promised: [Answers], edit scratch: [Cost], turns: Size) {
+  max_depth 9
+
+  Machine { tubes, prices, kinds } = machine
+  var takes = List.filled(kinds.size, true), assured = List.filled(prices.size, true)
+  var drops = List.filled(tubes.size, u16(0))
+  change.what_to_take(credit, tubes, prices, kinds, edit scratch, edit takes, edit assured)
+
+  // The refund, and the change for any price that's just been covered as promised.
+  change.plan(credit, tubes, edit scratch, edit drops)
+  now = Answers {
+    taken: chosen(kinds.map(kind => kind.value), takes),
+    assured: chosen(prices, assured),
+  }
+
+  var promises = promised + [now]
+  for edit promise in promises {
+    for price in promise.assured {
+      if credit >= price { change.plan(credit - price, tubes, edit scratch, edit drops) }
+    }
+
+    promise.assured.retain(price => credit < price)
+  }
+
+  if turns == 0 { return }
+  for at, kind in kinds {
+    if not takes[at] { continue }
+    after = Machine { ..machine, tubes: with_piece(tubes, kind) }
+    kept = promises.filter(promise => promise.taken.has(kind.value))
+    follow(after, credit + kind.value, kept, edit scratch, turns - 1)
+  }
+}
+
+test "a customer can always get a refund, and gets the change that was assured" (drawn: Drawn) {
+  machine = drawn.machine(5)
+
+  // The size is asked for before the machine is stocked, and with everything going to the cash box.
+  fitted = machine.tubes.map(tube => Tube { value: tube.value, count: 0 })
+  unrouted = machine.kinds.map(kind => Kind { value: kind.value })
+  var scratch = used_scratch(change.intake_scratch_size(machine.prices, unrouted, fitted))
+  follow(machine, 0, [], edit scratch, 3)
+}
+
+test "scratch is sized for the most credit, and for the ways to the highest price" {
+  // The most credit is 134 + 500, and 0 to 130 can be inserted without covering 135.
+  expect change.intake_scratch_size([125, 135], usual_kinds, stocked(0, 0, 0)) == 127 + 27
+  expect change.intake_scratch_size([], [], []) == 1
+}
