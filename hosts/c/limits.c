@@ -115,6 +115,104 @@ static void says_yes_only_if_a_plan_follows(void) {
   }
 }
 
+// What the firmware passes to change_what_to_take.
+typedef struct {
+  uint32_t credit;
+  change_TubeSlice tubes;
+  change_U32Slice prices;
+  change_KindSlice kinds;
+  change_MutableCostSlice scratch;
+  change_MutableBoolSlice takes, assured;
+} Question;
+
+static change_NothingOrProblem ask(Question q) {
+  return change_what_to_take(q.credit, q.tubes, q.prices, q.kinds, q.scratch, q.takes, q.assured);
+}
+
+static bool ask_stops(Question question) {
+  if (setjmp(stopped_at)) return true;
+  ask(question);
+  return false;
+}
+
+// Fills the answers with junk, and checks that the call fails and leaves every byte of them 0.
+static void check_fails(Question question, change_Problem problem) {
+  memset(question.takes.data, 0xA5, question.takes.size);
+  memset(question.assured.data, 0xA5, question.assured.size);
+  change_NothingOrProblem asked = ask(question);
+  CHECK(asked.kind == change_NothingOrProblem_failed && asked.failed == problem);
+
+  static const char zeros[8];
+  CHECK(memcmp(question.takes.data, zeros, question.takes.size) == 0);
+  CHECK(memcmp(question.assured.data, zeros, question.assured.size) == 0);
+}
+
+static void refuses_everything_if_asked_wrongly(void) {
+  change_Tube tubes[] = {{.value = 10, .count = 40}, {.value = 25, .count = 40}};
+  change_Kind kinds[] = {{.value = 10, .tube = {.is_some = true, .value = 0}}, {.value = 100}};
+  uint32_t prices[] = {125, 135};
+  change_Cost cells[61];
+  bool takes[3], assured[3];
+  const Question right = {0, {tubes, 2}, {prices, 2}, {kinds, 2}, {cells, 61}, {takes, 2}, {assured, 2}};
+  CHECK(ask(right).kind == change_NothingOrProblem_ok && takes[0] && takes[1]);
+
+  Question wrong = right;
+  wrong.scratch.size--;
+  check_fails(wrong, change_Problem_scratch_too_small);
+
+  wrong = right;
+  wrong.assured.size++;
+  check_fails(wrong, change_Problem_wrong_answers_size);
+
+  change_on_stop = escape;
+  wrong = right;
+  wrong.assured.data = &takes[1];
+  CHECK(ask_stops(wrong));
+  change_on_stop = NULL;
+
+  kinds[0].tube.value = 1;
+  check_fails(right, change_Problem_wrong_kind_tube);
+  kinds[0].tube.value = UINT32_MAX;
+  check_fails(right, change_Problem_wrong_kind_tube);
+  kinds[0] = (change_Kind){0};
+  check_fails(right, change_Problem_wrong_kind_value);
+
+  CHECK(ask((Question){.scratch = {cells, 1}}).kind == change_NothingOrProblem_ok);
+}
+
+// Asks about sixty prices up to $5, eight kinds up to $20 and six tubes of 100, which should take
+// under 10 ms. The best of several runs leaves out most of a busy machine's noise.
+static void answers_in_time(const char *title, const uint32_t coins[6]) {
+  change_Tube tubes[6];
+  change_Kind kinds[8] = {[6] = {.value = 500}, [7] = {.value = 2000}};
+  for (uint32_t i = 0; i < 6; i++) {
+    tubes[i] = (change_Tube){.value = coins[i], .count = 100, .reserve = 5};
+    kinds[i] = (change_Kind){.value = coins[i], .tube = {.is_some = true, .value = i}};
+  }
+
+  uint32_t prices[60];
+  for (int i = 0; i < 60; i++) prices[i] = 500 - 5 * i;
+
+  static change_Cost cells[600];
+  bool takes[8], assured[60];
+  Question question = {0, {tubes, 6}, {prices, 60}, {kinds, 8}, {cells, 600}, {takes, 8}, {assured, 60}};
+  CHECK(change_intake_scratch_size(question.prices, question.kinds, question.tubes) == 600);
+
+  double slowest = 0;
+  for (question.credit = 0; question.credit < 500; question.credit += 55) {
+    double best = 1e9;
+    for (int run = 0; run < 5; run++) {
+      clock_t start = clock();
+      CHECK(ask(question).kind == change_NothingOrProblem_ok && takes[7] && assured[0]);
+      double ms = 1000.0 * (clock() - start) / CLOCKS_PER_SEC;
+      if (ms < best) best = ms;
+    }
+    if (best > slowest) slowest = best;
+  }
+  printf("%s: %.2f ms\n", title, slowest);
+  CHECK(slowest < 10);
+}
+
 // The credit is a whole tube of nickels, so one more can be paid back only if it counts as stock.
 static bool takes_one_more_nickel(uint16_t count) {
   static change_Cost cells[3 * UINT16_MAX];
@@ -122,11 +220,10 @@ static bool takes_one_more_nickel(uint16_t count) {
   change_Kind nickel = {.value = 5, .tube = {.is_some = true, .value = 0}};
   uint32_t price = 5 * (count + 1);
   bool takes, assured;
-  change_NothingOrProblem asked = change_what_to_take(
-      5 * count, (change_TubeSlice){&tube, 1}, (change_U32Slice){&price, 1}, (change_KindSlice){&nickel, 1},
-      (change_MutableCostSlice){cells, 3 * UINT16_MAX}, (change_MutableBoolSlice){&takes, 1},
-      (change_MutableBoolSlice){&assured, 1});
-  CHECK(asked.kind == change_NothingOrProblem_ok);
+  Question question = {
+    5 * count, {&tube, 1}, {&price, 1}, {&nickel, 1}, {cells, 3 * UINT16_MAX}, {&takes, 1}, {&assured, 1},
+  };
+  CHECK(ask(question).kind == change_NothingOrProblem_ok);
   return takes;
 }
 
@@ -135,7 +232,11 @@ int main(void) {
   stops_if_buffers_overlap();
   says_yes_only_if_a_plan_follows();
   turns_down_a_sale_without_enough_scratch();
+  refuses_everything_if_asked_wrongly();
   CHECK(takes_one_more_nickel(UINT16_MAX - 1) && !takes_one_more_nickel(UINT16_MAX));
+
+  answers_in_time("What to take, with 6 kinds of coin", (uint32_t[]){5, 10, 25, 50, 100, 200});
+  answers_in_time("What to take, with 6 tubes of nickels", (uint32_t[]){5, 5, 5, 5, 5, 5});
 
   change_Tube usual[] = {
     {.value = 5, .count = 80, .reserve = 5},
