@@ -1,6 +1,14 @@
-// Pays a few customers from a simulated machine, and prints what each one gets.
+// Serves a few customers from a simulated machine, and prints what each one gets.
 #include <stdio.h>
 #include "machine.h"
+
+static void print_payout(const Machine *machine, Payout payout) {
+  for (int i = TUBE_COUNT - 1; i >= 0; i--) {
+    if (payout.dropped[i] > 0) printf(" %ux%u", payout.dropped[i], machine->tubes[i].value);
+  }
+  if (payout.unpaid > 0) printf(" still owes %u", payout.unpaid);
+  putchar('\n');
+}
 
 static void serve(const char *situation, Machine machine, uint32_t owed) {
   printf("%s, %u cents:", situation, owed);
@@ -9,12 +17,32 @@ static void serve(const char *situation, Machine machine, uint32_t owed) {
     return;
   }
 
-  Payout payout = machine_pay(&machine, owed);
-  for (int i = TUBE_COUNT - 1; i >= 0; i--) {
-    if (payout.dropped[i] > 0) printf(" %ux%u", payout.dropped[i], machine.tubes[i].value);
+  print_payout(&machine, machine_pay(&machine, owed));
+}
+
+// A customer offers some pieces of one kind for the cheaper of two items, and presses the coin
+// return if there's no sale.
+static void visit(const char *situation, Machine machine, int kind, int pieces) {
+  machine.prices[0] = 135;
+  machine.prices[1] = 150;
+  machine.item_count = 2;
+  machine_refresh(&machine);
+  printf("%s%s:", situation, machine.exact_change_only ? " (exact change only)" : "");
+  for (int i = 0; i < pieces; i++) {
+    printf(" %s %u,", machine_insert(&machine, kind) ? "takes" : "refuses", kind_values[kind]);
   }
-  if (payout.unpaid > 0) printf(" still owes %u", payout.unpaid);
-  putchar('\n');
+
+  Payout payout;
+  if (machine_buy(&machine, 0, &payout)) {
+    printf(" sells for 135, change");
+  } else if (machine.credit > 0) {
+    printf(" coin return");
+    payout = machine_return_coins(&machine);
+  } else {
+    puts(" no sale");
+    return;
+  }
+  print_payout(&machine, payout);
 }
 
 static Machine stocked(uint16_t nickels, uint16_t dimes, uint16_t quarters, uint16_t dollars) {
@@ -40,4 +68,11 @@ int main(void) {
 
   sticky.jams_on_try[DIMES] = sticky.jams_on_try[NICKELS] = 1;
   serve("So do the dimes and nickels", sticky, 75);
+
+  visit("Full tubes", stocked(60, 60, 60, 60), FIVE_DOLLAR_NOTES, 2);
+  visit("Low tubes", stocked(4, 4, 8, 0), FIVE_DOLLAR_NOTES, 1);
+  visit("Low tubes", stocked(4, 4, 8, 0), ONE_DOLLAR_NOTES, 2);
+  visit("Only quarters", stocked(0, 0, 20, 0), ONE_DOLLAR_NOTES, 2);
+  visit("Empty tubes", stocked(0, 0, 0, 0), QUARTERS, 3);
+  visit("Every tube taken out", (Machine){0}, QUARTERS, 1);
 }

@@ -1,9 +1,14 @@
 #include "machine.h"
 #include <assert.h>
 
+enum { LARGEST_NOTE = 500, MAX_CREDIT = MAX_PRICE - 1 + LARGEST_NOTE };
+const uint32_t kind_values[KIND_COUNT] = {5, 10, 25, 100, 100, LARGEST_NOTE};
+
 // change_scratch_size gives this number, which a static array needs at compile time. Every coin
 // is a multiple of 5 cents.
 enum { SCRATCH_SIZE = MAX_CHANGE / 5 + 1 };
+_Static_assert(SCRATCH_SIZE >= MAX_CREDIT / 5 + 1 + MAX_PRICE / 5, "change_intake_scratch_size");
+_Static_assert(MAX_CHANGE - MAX_CREDIT >= 0, "Any credit has to be refundable");
 static change_Cost scratch_cells[SCRATCH_SIZE];
 static const change_MutableCostSlice scratch = {scratch_cells, SCRATCH_SIZE};
 
@@ -58,3 +63,57 @@ Payout machine_pay(Machine *machine, uint32_t owed) {
   }
   return payout;
 }
+
+// A coin drops into its tube if that's fitted and has room. Anything else goes to the cash box.
+static change_Kind routed(const Machine *machine, int kind) {
+  uint32_t value = kind_values[kind];
+  bool has_tube = kind < TUBE_COUNT && machine->tubes[kind].value == value
+      && machine->tubes[kind].count < TUBE_CAPACITY;
+  return (change_Kind){.value = value, .tube = {.is_some = has_tube, .value = kind}};
+}
+
+void machine_refresh(Machine *machine) {
+  change_Kind kinds[KIND_COUNT];
+  for (int i = 0; i < KIND_COUNT; i++) kinds[i] = routed(machine, i);
+
+  // A failure would be a bug of ours. Without the assert, it shuts every slot.
+  change_NothingOrProblem asked = change_what_to_take(
+      machine->credit, tubes_of(machine), (change_U32Slice){machine->prices, machine->item_count},
+      (change_KindSlice){kinds, KIND_COUNT}, scratch,
+      (change_MutableBoolSlice){machine->takes, KIND_COUNT},
+      (change_MutableBoolSlice){machine->is_assured, machine->item_count});
+  assert(asked.kind == change_NothingOrProblem_ok);
+  (void)asked;
+
+  machine->exact_change_only = false;
+  for (size_t i = 0; i < machine->item_count; i++) {
+    if (!machine->is_assured[i]) machine->exact_change_only = true;
+  }
+}
+
+bool machine_insert(Machine *machine, int kind) {
+  if (!machine->takes[kind]) return false;
+
+  change_Kind piece = routed(machine, kind);
+  if (piece.tube.is_some) machine->tubes[piece.tube.value].count++;
+  machine->credit += piece.value;
+  machine_refresh(machine);
+  return true;
+}
+
+// Ends a customer's turn by paying what they're owed.
+static Payout settle(Machine *machine, uint32_t owed) {
+  Payout payout = machine_pay(machine, owed);
+  machine->credit = payout.unpaid;
+  machine_refresh(machine);
+  return payout;
+}
+
+bool machine_buy(Machine *machine, size_t item, Payout *change) {
+  uint32_t price = machine->prices[item];
+  if (machine->credit < price || !machine_can_pay(machine, machine->credit - price)) return false;
+  *change = settle(machine, machine->credit - price);
+  return true;
+}
+
+Payout machine_return_coins(Machine *machine) { return settle(machine, machine->credit); }

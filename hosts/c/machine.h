@@ -6,11 +6,26 @@
 
 enum { NICKELS, DIMES, QUARTERS, DOLLARS, TUBE_COUNT };
 
-// The most change that this machine gives, in cents.
-enum { MAX_CHANGE = 2000 };
+// The kinds of money are the four coins, numbered as their tubes are, and then the notes.
+enum { ONE_DOLLAR_NOTES = TUBE_COUNT, FIVE_DOLLAR_NOTES, KIND_COUNT };
+extern const uint32_t kind_values[KIND_COUNT];
+
+// The most change that this machine gives, and its highest price, in cents.
+enum { MAX_CHANGE = 2000, MAX_PRICE = 500 };
+
+enum { TUBE_CAPACITY = 80, MAX_ITEMS = 60 };
 
 typedef struct {
   change_Tube tubes[TUBE_COUNT];
+  uint32_t prices[MAX_ITEMS];
+  size_t item_count;
+  uint32_t credit;
+
+  // The slots and lights, which machine_refresh sets.
+  bool takes[KIND_COUNT];
+  bool is_assured[MAX_ITEMS];
+  bool exact_change_only;
+
   // For the simulation: which try of each motor will jam. 1 is the next, and 0 is never.
   unsigned jams_on_try[TUBE_COUNT];
 } Machine;
@@ -20,6 +35,20 @@ typedef struct {
   uint16_t dropped[TUBE_COUNT];
   uint32_t unpaid;
 } Payout;
+
+// Switches the slots and lights. Call it when idle, and after changing the tubes or the prices.
+// The next three functions call it themselves.
+void machine_refresh(Machine *machine);
+
+// Offers a coin or a note, and returns whether it was taken.
+bool machine_insert(Machine *machine, int kind);
+
+// Sells an item, if the credit covers it and its change can be paid. Otherwise it returns false,
+// and nothing changes. What a jam leaves unpaid stays as credit, here and in a coin return.
+bool machine_buy(Machine *machine, size_t item, Payout *change);
+
+// The coin return, which pays the whole credit back from the tubes.
+Payout machine_return_coins(Machine *machine);
 
 // Returns whether to go ahead with a sale that would leave `owed` cents in change.
 bool machine_can_pay(const Machine *machine, uint32_t owed);

@@ -4,7 +4,7 @@
 #include "check.h"
 #include "machine.h"
 
-enum { ROUNDS = 500, CUSTOMERS_PER_ROUND = 150, TUBE_CAPACITY = 80, RESERVE = 4 };
+enum { ROUNDS = 500, CUSTOMERS_PER_ROUND = 150, RESERVE = 4 };
 
 // How many coins the operator loads. The rounds take turns, so that each tube gets to run low.
 typedef struct { int size; uint16_t counts[5][TUBE_COUNT]; } Loadings;
