@@ -18,6 +18,10 @@ build trading
 dist/trading > dist/trading.out || { cat dist/trading.out; exit 1; }
 diff hosts/c/trading.expected dist/trading.out  # README.md quotes these figures.
 
+build customers
+dist/customers > dist/customers.out || { cat dist/customers.out; exit 1; }
+diff hosts/c/customers.expected dist/customers.out  # And these.
+
 build limits -DNDEBUG  # Firmware ships without its asserts.
 dist/limits
 

@@ -3,6 +3,7 @@
 #include <stdio.h>
 #include "check.h"
 #include "machine.h"
+#include "random.h"
 
 enum { ROUNDS = 500, CUSTOMERS_PER_ROUND = 150, RESERVE = 4 };
 
@@ -24,13 +25,6 @@ static Machine restocked(const Loadings *loadings, int round) {
     machine.tubes[i] = (change_Tube){.value = values[i], .count = counts[i], .reserve = RESERVE};
   }
   return machine;
-}
-
-static uint64_t random_state;
-
-static uint32_t random_below(uint32_t limit) {
-  random_state = random_state * 6364136223846793005u + 1442695040888963407u;
-  return (uint32_t)(random_state >> 33) % limit;
 }
 
 // Looks for a payout from the first `tube_count` tubes, trying large coins first. It's written

@@ -1,0 +1,88 @@
+// Sends customers to the sample machine's slots and buttons, and checks that none loses money. It
+// also serves them with every slot forced open, which shows what asking first prevents.
+#include <stdio.h>
+#include <string.h>
+#include "check.h"
+#include "machine.h"
+#include "random.h"
+
+enum { ROUNDS = 100, CUSTOMERS_PER_ROUND = 150, ITEM_COUNT = 30 };
+
+typedef enum { TAKES_EVERYTHING, ASKS_FIRST, ASKS_FIRST_AND_JAMS } Setup;
+typedef struct { long sales, assured_sales, coin_returns, turned_away, stranded; } Totals;
+
+static Machine restocked(Setup setup) {
+  Machine machine = {.item_count = ITEM_COUNT};
+  for (int i = 0; i < ITEM_COUNT; i++) machine.prices[i] = 75 + 5 * i;
+  for (int i = 0; i < TUBE_COUNT; i++) {
+    machine.tubes[i] = (change_Tube){.value = kind_values[i], .count = i == DOLLARS ? 0 : 40, .reserve = 4};
+    if (setup == ASKS_FIRST_AND_JAMS) machine.jams_on_try[i] = random_below(400);
+  }
+  return machine;
+}
+
+static int next_piece(uint32_t habit) {
+  static const int pocket[] = {NICKELS, DIMES, QUARTERS, QUARTERS, QUARTERS, QUARTERS};
+  return habit == 0 ? FIVE_DOLLAR_NOTES : habit < 12 ? ONE_DOLLAR_NOTES : pocket[random_below(6)];
+}
+
+static int jam_count(const Machine *machine) {
+  int count = 0;
+  for (int i = 0; i < TUBE_COUNT; i++) count += machine->tubes[i].is_jammed;
+  return count;
+}
+
+// A customer inserts pieces until the price is covered or one is refused. They then press their
+// item's button, and the coin return if that does nothing.
+static void serve(Machine *machine, Setup setup, Totals *totals) {
+  machine->credit = 0;  // The operator has settled with anyone who was stranded.
+  machine_refresh(machine);
+  const Machine idle = *machine;
+
+  uint32_t item = random_below(ITEM_COUNT), habit = random_below(20), inserted = 0;
+  bool was_assured = idle.is_assured[item];
+  CHECK(was_assured || idle.exact_change_only);
+  while (inserted < machine->prices[item]) {
+    if (setup == TAKES_EVERYTHING) memset(machine->takes, true, sizeof machine->takes);
+    int kind = next_piece(habit);
+    if (!machine_insert(machine, kind)) break;
+    inserted += kind_values[kind];
+    was_assured &= idle.takes[kind];
+  }
+  if (inserted == 0) {
+    totals->turned_away++;
+    return;
+  }
+
+  Payout payout;
+  bool is_sold = machine_buy(machine, item, &payout);
+  if (was_assured && inserted >= machine->prices[item]) CHECK(is_sold);
+  if (!is_sold) payout = machine_return_coins(machine);
+
+  uint32_t received = is_sold ? machine->prices[item] : 0;
+  for (int i = 0; i < TUBE_COUNT; i++) received += payout.dropped[i] * kind_values[i];
+  CHECK(received + machine->credit == inserted);
+  if (received < inserted && setup != TAKES_EVERYTHING) CHECK(jam_count(machine) > jam_count(&idle));
+
+  totals->sales += is_sold;
+  totals->assured_sales += is_sold && was_assured;
+  totals->coin_returns += !is_sold && received == inserted;
+  totals->stranded += received < inserted;
+}
+
+static void trade(const char *title, Setup setup) {
+  Totals totals = {0};
+  random_state = 1;
+  for (int round = 0; round < ROUNDS; round++) {
+    Machine machine = restocked(setup);
+    for (int customer = 0; customer < CUSTOMERS_PER_ROUND; customer++) serve(&machine, setup, &totals);
+  }
+  printf("%-20s %5ld sales (%5ld assured), %3ld coin returns, %4ld turned away, %3ld stranded\n", title,
+         totals.sales, totals.assured_sales, totals.coin_returns, totals.turned_away, totals.stranded);
+}
+
+int main(void) {
+  trade("Takes everything:", TAKES_EVERYTHING);
+  trade("Asks first:", ASKS_FIRST);
+  trade("Asks first and jams:", ASKS_FIRST_AND_JAMS);
+}
