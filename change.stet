@@ -8,6 +8,7 @@ must terminate
 
 import ./cost { Cost, unpayable }
 import ./intake
+import ./intake_rules
 import ./kind { Kind }
 import ./rules
 import ./search
@@ -203,6 +204,63 @@ export fn intake_scratch_size(prices: [u32], kinds: [Kind], tubes: [Tube]) -> In
   intake.scratch_size(prices, kinds, tubes)
 }
 
+// `what_to_take` promises nothing without its scratch, so the size mustn't be inflated. This is the
+// formula by which firmware can size a static array.
+pub proof fn intake_scratch_is_bounded(
+  prices: [u32],
+  kinds: [Kind],
+  tubes: [Tube],
+  highest: u32,
+  largest: u32,
+  unit: Unit,
+) {
+  require highest > 0, every price in prices { price <= highest }
+  require every kind in kinds { kind.value <= largest }
+  require rules.is_common_unit(unit, tubes), intake_rules.is_common_unit(unit, kinds)
+
+  claim intake_scratch_size(prices, kinds, tubes)
+    <= (Int(highest) + largest).ceil_div(unit) + Int(highest).ceil_div(unit)
+
+  most = intake.most_credit(prices, kinds)
+  prove most < highest + largest
+  prove scratch_size(most, tubes) <= most / unit + 1
+  prove most / unit + 1 <= (Int(highest) + largest).ceil_div(unit)
+  intake.steps_are_at_most(intake.highest_price(prices), kinds, highest, unit)
+}
+
+// **Sized once.** Scratch for the kinds and tubes that were fitted is enough to ask what to take at
+// any credit within reach, and to pay any of it out, so long as there's no new value among them.
+pub proof fn intake_scratch_is_sized_once(
+  prices: [u32],
+  fitted_kinds: [Kind],
+  fitted_tubes: [Tube],
+  kinds: [Kind],
+  tubes: [Tube],
+  credit: u32,
+  owed: u32,
+) {
+  require owed <= credit, intake_rules.is_within_reach(credit, prices, fitted_kinds)
+  require every kind in kinds {
+    any other in fitted_kinds { other.value == kind.value }
+  }
+
+  require every tube in tubes {
+    tube.value == 0 or any other in fitted_tubes { other.value == tube.value }
+  }
+
+  spec size = intake_scratch_size(prices, fitted_kinds, fitted_tubes)
+  claim intake_scratch_size(prices, kinds, tubes) <= size
+  claim scratch_size(owed, tubes) <= size
+
+  most = intake.most_credit(prices, fitted_kinds)
+  highest = intake.highest_price(prices)
+  prove credit <= most
+  prove intake.most_credit(prices, kinds) <= most
+  scratch_is_sized_once(most, fitted_tubes, owed, tubes)
+  scratch_is_sized_once(most, fitted_tubes, intake.most_credit(prices, kinds), tubes)
+  intake.steps_are_at_most(highest, kinds, highest, intake.common_unit(fitted_kinds))
+}
+
 // Says which money to take, and for which prices change is assured. Call it when idle, and after
 // each coin or note, with any coins of the `credit` counted in their tubes. If it fails, every
 // answer is false.
@@ -228,6 +286,46 @@ export fn what_to_take(
 ) fails Problem {
   claim never allocates
 
+  // **No needless refusal.**
+  claim if succeeds {
+    takes.size == kinds.size and every at, kind in kinds {
+      takes[at] == intake_rules.should_take(credit, tubes, prices, kind)
+    }
+  }
+
+  // **My money back.** `plan` misses no payout, and has the scratch for a credit within reach.
+  claim if succeeds {
+    every at, kind in kinds {
+      if takes[at] {
+        rules.can_be_paid(credit + kind.value, intake_rules.with_piece(tubes, kind))
+          and intake_rules.is_within_reach(credit + kind.value, prices, kinds)
+      }
+    }
+  }
+
+  // **Assured change,** together with `assured_change_can_be_paid`.
+  claim if succeeds {
+    assured.size == prices.size and every at, price in prices {
+      assured[at] == intake_rules.should_assure(price - credit, tubes, kinds, takes)
+    }
+  }
+
+  claim if fails { not takes.has(true) and not assured.has(true) }
+
+  // It fails only for these causes, and says which.
+  claim if takes.size != kinds.size or assured.size != prices.size {
+    fails :wrong_answers_size
+  } else if any kind in kinds { kind.value == 0 } {
+    fails :wrong_kind_value
+  } else if any kind in kinds { intake_rules.has_wrong_tube(kind, tubes) } {
+    fails :wrong_kind_tube
+  } else if scratch.size
+      < max(intake_scratch_size(prices, kinds, tubes), scratch_size(credit, tubes)) {
+    fails :scratch_too_small
+  } else {
+    succeeds
+  }
+
   // Firmware that overlooks a failure mustn't go by the previous answers.
   takes.fill(false)
   assured.fill(false)
@@ -241,4 +339,29 @@ export fn what_to_take(
   if scratch.size < needed { fail :scratch_too_small }
 
   intake.decide(credit, tubes, prices, kinds, edit scratch, edit takes, edit assured)
+}
+
+// **Assured change.** However a customer covers a price that was assured, with the kinds that were
+// then taken, the change can be paid from the tubes as they are by then, if none has jammed.
+pub proof fn assured_change_can_be_paid(
+  due: Int,
+  tubes: [Tube],
+  kinds: [Kind],
+  takes: [Bool],
+  way: intake_rules.Way,
+  later: [Tube],
+) {
+  require intake_rules.should_assure(due, tubes, kinds, takes), rules.has_only_gained(later, tubes)
+  require if due <= 0 {
+    way.pieces.size == 0
+  } else {
+    intake_rules.just_covers(way, due, kinds, takes)
+  }
+
+  claim rules.can_be_paid(way.pieces.sum() - due, later)
+
+  owed = way.pieces.sum() - due
+  prove every drops: List<u16> {
+    if rules.is_exact_payout(owed, tubes, drops) { rules.is_exact_payout(owed, later, drops) }
+  }
 }

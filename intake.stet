@@ -1,13 +1,17 @@
 // Decides which money a machine may take, and for which prices change is assured. One search finds
 // every amount that the tubes can pay, and all the answers are read from that.
 
+part intake_proof
+
 import ./cost { Cost, free, unpayable }
+import ./intake_rules { Way, every_way_has_change, just_covers, should_assure, should_take }
 import ./kind { Kind }
+import ./rules { can_be_paid }
 import ./search { Payable }
 import ./tube { Tube, Unit }
 
 // Returns how much scratch `decide` needs, at any credit that taking pieces can lead to. That's a
-// row for the search, and then one for `is_assured`.
+// row for the search, and then one for `always_has_change`.
 pub fn scratch_size(prices: [u32], kinds: [Kind], tubes: [Tube]) -> Size {
   search.row_size(most_credit(prices, kinds), tubes) + steps_in(highest_price(prices), kinds)
 }
@@ -26,8 +30,13 @@ pub fn decide(
   require takes.size == kinds.size, assured.size == prices.size
   require scratch.size >= scratch_size(prices, kinds, tubes)
   require scratch.size >= search.row_size(credit, tubes)
+  proved require every kind in kinds { kind.value > 0 and kind.is_routed_rightly(tubes) }
+  claim every at, kind in kinds { takes[at] == should_take(credit, tubes, prices, kind) }
+  claim every at, price in prices {
+    assured[at] == should_assure(price - credit, tubes, kinds, takes)
+  }
 
-  most = if credit < highest_price(prices) { with_largest(credit, kinds) } else { credit }
+  most = most_next_credit(credit, prices, kinds)
   split = search.row_size(most, tubes)
   unit = search.find_payable(most, tubes, edit scratch[..split])
 
@@ -56,14 +65,42 @@ fn answer(
   edit takes: [Bool],
   edit assured: [Bool],
 ) {
+  require takes.size == kinds.size, assured.size == prices.size
+  proved require every kind in kinds { kind.value > 0 and kind.is_routed_rightly(tubes) }
+  proved require search.is_found(unit, searched, most_next_credit(credit, prices, kinds), tubes)
+  proved require credit >= highest_price(prices)
+    or spare.size >= steps_in(highest_price(prices), kinds)
+  claim every at, kind in kinds { takes[at] == should_take(credit, tubes, prices, kind) }
+  claim every at, price in prices {
+    assured[at] == should_assure(price - credit, tubes, kinds, takes)
+  }
+
   payable = Payable { unit, row: searched }
-  for at, kind in kinds { takes[at] = may_take(credit, tubes, prices, kind, payable) }
+  for at, kind in kinds {
+    invariant every i in 0..at { takes[i] == should_take(credit, tubes, prices, kinds[i]) }
+
+    takes[at] = may_take(credit, tubes, prices, kind, payable)
+  }
+
   for at, price in prices {
-    assured[at] = is_assured(credit, price, kinds, takes, payable, edit spare)
+    invariant every i in 0..at {
+      assured[i] == should_assure(prices[i] - credit, tubes, kinds, takes)
+    }
+
+    assured[at] = if credit >= price {
+      payable.has(credit - price, tubes)
+    } else {
+      takes.has(true)
+        and always_has_change(price - credit, tubes, kinds, takes, payable, edit spare)
+    }
   }
 }
 
 fn may_take(credit: u32, tubes: [Tube], prices: [u32], kind: Kind, payable: Payable) -> Bool {
+  proved require kind.value > 0, kind.is_routed_rightly(tubes)
+  proved require credit >= highest_price(prices) or knows(payable, credit + kind.value, tubes)
+  claim result == should_take(credit, tubes, prices, kind)
+
   highest = highest_price(prices)
   if credit >= highest { return false }
   new_credit = credit.checked_add(kind.value) else return false
@@ -76,37 +113,62 @@ fn may_take(credit: u32, tubes: [Tube], prices: [u32], kind: Kind, payable: Paya
 // Returns whether the tubes could pay `owed` once a piece of this kind has dropped. A payout either
 // does without that piece, or is that piece and a payout of the rest.
 fn can_pay_after(owed: u32, tubes: [Tube], kind: Kind, payable: Payable) -> Bool {
-  payable.has(owed)
-    or (kind.adds_to_stock(tubes) and owed >= kind.value and payable.has(owed - kind.value))
+  proved require kind.value > 0, kind.is_routed_rightly(tubes), knows(payable, owed, tubes)
+  claim result == can_be_paid(owed, intake_rules.with_piece(tubes, kind))
+
+  proof one_more_coin(owed, tubes, kind)
+  payable.has(owed, tubes)
+    or (kind.adds_to_stock(tubes) and owed >= kind.value and payable.has(owed - kind.value, tubes))
 }
 
-// Works back from the price, through each sum that could have been inserted on the way to it.
-// `row[step]` is `free` if every way on from `step` units ends in change that can be paid.
-fn is_assured(
-  credit: u32,
-  price: u32,
+// Returns whether every way to cover `due` ends in change that can be paid. It works back through
+// each sum that could be inserted on the way, and marks `row[step]` as `free` if that holds from
+// `step` units on.
+fn always_has_change(
+  due: u32,
+  tubes: [Tube],
   kinds: [Kind],
   takes: [Bool],
   payable: Payable,
   edit row: [Cost],
 ) -> Bool {
-  if credit >= price { return payable.has(credit - price) }
-  if not takes.has(true) { return false }
+  require due > 0, takes.size == kinds.size
+  proved require row.size >= steps_in(due, kinds)
+  proved require every at, kind in kinds {
+    kind.value > 0 and if takes[at] { knows(payable, kind.value, tubes) }
+  }
+
+  claim result == every_way_has_change(due, tubes, kinds, takes)
 
   unit = common_unit(kinds)
-  for step in reverse 0..steps_in(price - credit, kinds) {
-    due = u32(price - credit - step * unit)
-    var has_change = true
-    for at, kind in kinds {
-      if not takes[at] { continue }
-      has_change = has_change
-        and if kind.value >= due {
-          payable.has(kind.value - due)
-        } else {
-          row[step + kind.value / unit] == free
-        }
+  steps = steps_in(due, kinds)
+  for step in reverse 0..steps {
+    invariant every s in step..steps {
+      (row[s] == free) == every_way_has_change(due - s * unit, tubes, kinds, takes)
     }
 
+    left = u32(due - step * unit)
+    var has_change = true
+    for at, kind in kinds {
+      invariant has_change == every i in 0..at {
+        if takes[i] { has_change_after(kinds[i].value, left, tubes, kinds, takes) }
+      }
+
+      if not takes[at] { continue }
+      has_change_next = if kind.value >= left {
+        payable.has(kind.value - left, tubes)
+      } else {
+        next = step + kind.value / unit
+        prove due - next * unit == left - kind.value
+        prove step < next < steps
+        row[next] == free
+      }
+
+      prove has_change_next == has_change_after(kind.value, left, tubes, kinds, takes)
+      if not has_change_next { has_change = false }
+    }
+
+    proof by_first_piece(left, tubes, kinds, takes)
     row[step] = if has_change { free } else { unpayable }
   }
 
@@ -114,28 +176,48 @@ fn is_assured(
 }
 
 // Returns how many multiples of the kinds' unit are below `due`, counting 0.
-fn steps_in(due: u32, kinds: [Kind]) -> Size { Int(due).ceil_div(common_unit(kinds)) }
+pub fn steps_in(due: u32, kinds: [Kind]) -> Size { Int(due).ceil_div(common_unit(kinds)) }
 
 // Returns the largest amount that divides every kind's value. The tubes' unit wouldn't do, since a
 // piece that's no multiple of it can be taken if it rounds off the credit.
-fn common_unit(kinds: [Kind]) -> Unit {
+pub fn common_unit(kinds: [Kind]) -> Unit {
+  claim intake_rules.is_common_unit(result, kinds)
+  claim every unit: Unit {
+    if intake_rules.is_common_unit(unit, kinds) { unit <= result }
+  }
+
   var divisor: u32 = 0
-  for kind in kinds { divisor = u32(Int(divisor).gcd(kind.value)) }
+  for at, kind in kinds {
+    invariant every i in 0..at { search.divides(divisor, kinds[i].value) }
+    invariant every unit: Unit {
+      if intake_rules.is_common_unit(unit, kinds) { divisor % unit == 0 }
+    }
+
+    divisor = u32(Int(divisor).gcd(kind.value))
+  }
+
   if divisor == 0 { u32.max_value() } else { divisor }
 }
 
 // No piece is taken once the highest price is covered, so the credit can't get above this.
-fn most_credit(prices: [u32], kinds: [Kind]) -> u32 {
+pub fn most_credit(prices: [u32], kinds: [Kind]) -> u32 {
   highest = highest_price(prices)
-  if highest == 0 { 0 } else { with_largest(highest - 1, kinds) }
+  if highest == 0 { 0 } else { most_next_credit(highest - 1, prices, kinds) }
 }
 
 // Returns the most that one more piece could make the credit. One that wouldn't fit isn't taken.
-fn with_largest(credit: u32, kinds: [Kind]) -> u32 {
+fn most_next_credit(credit: u32, prices: [u32], kinds: [Kind]) -> u32 {
+  if credit >= highest_price(prices) { credit } else { credit.saturating_add(largest_value(kinds)) }
+}
+
+fn largest_value(kinds: [Kind]) -> u32 {
+  claim every kind in kinds { kind.value <= result }
+  claim result == 0 or any kind in kinds { kind.value == result }
+
   var largest: u32 = 0
   for kind in kinds { largest = max(largest, kind.value) }
-  credit.saturating_add(largest)
+  largest
 }
 
 // With no prices this is 0, which any credit covers.
-fn highest_price(prices: [u32]) -> u32 { prices.max() else 0 }
+pub fn highest_price(prices: [u32]) -> u32 { prices.max() else 0 }

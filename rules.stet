@@ -11,6 +11,13 @@ pub spec fn is_exact_payout(owed: Int, tubes: [Tube], drops: [u16]) -> Bool {
     and paid(tubes, drops, 0, tubes.size) == owed
 }
 
+// Whether any combination of the coins on hand makes `owed`.
+pub spec fn can_be_paid(owed: Int, tubes: [Tube]) -> Bool {
+  claim if result { owed >= 0 }
+
+  any drops: List<u16> { is_exact_payout(owed, tubes, drops) }
+}
+
 // The value of the coins that are dropped from the tubes in `from..to`.
 pub spec fn paid(tubes: [Tube], drops: [u16], from: Int, to: Int) -> Int {
   require 0 <= from, to <= tubes.size, drops.size == tubes.size
@@ -106,6 +113,15 @@ pub spec fn points_from(tube: Tube, coins: Int) -> Int {
   // How many coins were above the reserve, just before the last one dropped.
   spare = tube.count - (coins - 1) - tube.reserve
   points_from(tube, coins - 1) + if spare > 10 { 2 } else if spare > 3 { 5 } else { 9 }
+}
+
+// Whether the tubes have only gained coins since `before`, and none has jammed.
+pub spec fn has_only_gained(tubes: [Tube], before: [Tube]) -> Bool {
+  tubes.size == before.size and every at, tube in tubes {
+    tube.value == before[at].value
+      and tube.count >= before[at].count
+      and (before[at].is_jammed or not tube.is_jammed)
+  }
 }
 
 // Whether every coin is worth a whole number of `unit`.

@@ -48,13 +48,36 @@ pub fn lowest_cost(goal: Goal, owed: u32, tubes: [Tube], edit row: [Cost]) -> Co
 // the unit with which a `Payable` reads them from the row.
 pub fn find_payable(most: u32, tubes: [Tube], edit row: [Cost]) -> Unit {
   require row.size >= row_size(most, tubes)
+  claim is_found(result, row, most, tubes)
 
   unit = common_unit(tubes)
   fill_costs(:fewest_reserve_coins, tubes, unit, edit row[..=Int(most / unit)])
+  prove every owed: u32 {
+    if owed <= most { is_right_about(unit, row, owed, tubes) }
+  } by {
+    payable_means_paid(owed, tubes)
+    prove is_lowest(:fewest_reserve_coins, row[owed / unit], tubes, unit, owed / unit)
+  }
+
   unit
 }
 
-pub fn Payable.has(self, owed: u32) -> Bool {
+// Whether the row says rightly, of each amount up to `most`, whether the tubes can pay it.
+pub spec fn is_found(unit: Unit, row: [Cost], most: Int, tubes: [Tube]) -> Bool {
+  every owed: u32 {
+    if owed <= most { is_right_about(unit, row, owed, tubes) }
+  }
+}
+
+pub spec fn is_right_about(unit: Unit, row: [Cost], owed: u32, tubes: [Tube]) -> Bool {
+  owed / unit < row.size
+    and (owed % unit == 0 and row[owed / unit] != unpayable) == rules.can_be_paid(owed, tubes)
+}
+
+pub fn Payable.has(self, owed: u32, tubes: [Tube]) -> Bool {
+  proved require is_right_about(@unit, @row, owed, tubes)
+  claim result == rules.can_be_paid(owed, tubes)
+
   owed % @unit == 0 and @row[owed / @unit] != unpayable
 }
 

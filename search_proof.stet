@@ -11,6 +11,21 @@ pub proof fn no_payout_is_cheaper(goal: Goal, owed: u32, tubes: [Tube], drops: [
   lowest.misses_nothing(goal, tubes, drops, tubes.size, unit)
 }
 
+// The search finds an amount payable exactly when there's a payout.
+pub proof fn payable_means_paid(owed: u32, tubes: [Tube]) {
+  claim is_payable(owed, tubes) == rules.can_be_paid(owed, tubes)
+
+  if is_payable(owed, tubes) {
+    prove rules.is_exact_payout(owed, tubes, cheapest_payout(:fewest_reserve_coins, owed, tubes))
+  } else {
+    prove every drops: List<u16> {
+      if rules.is_exact_payout(owed, tubes, drops) { false }
+    } by {
+      no_payout_is_cheaper(:fewest_reserve_coins, owed, tubes, drops)
+    }
+  }
+}
+
 // The lowest score for coins is the size of a real payout, since the search could write it out.
 pub proof fn smallest_is_payable(owed: u32, tubes: [Tube]) {
   require lowest_score(:fewest_coins, owed, tubes) is not none
@@ -18,14 +33,14 @@ pub proof fn smallest_is_payable(owed: u32, tubes: [Tube]) {
     rules.is_exact_payout(owed, tubes, drops) and drops.sum() == found.counted_coins
   }
 
-  rules.every_coin_counts(tubes, smallest_payout(owed, tubes), tubes.size)
+  rules.every_coin_counts(tubes, cheapest_payout(:fewest_coins, owed, tubes), tubes.size)
 }
 
-spec fn smallest_payout(owed: u32, tubes: [Tube]) -> List<u16> {
-  require lowest_score(:fewest_coins, owed, tubes) is not none
+spec fn cheapest_payout(goal: Goal, owed: u32, tubes: [Tube]) -> List<u16> {
+  require lowest_score(goal, owed, tubes) is not none
 
   var row = List.filled(row_size(owed, tubes), free), drops = List.filled(tubes.size, u16(0))
-  _ = write_cheapest(:fewest_coins, owed, tubes, edit row, edit drops)
+  _ = write_cheapest(goal, owed, tubes, edit row, edit drops)
   drops
 }
 
@@ -57,7 +72,7 @@ proof fn no_coin_pays_more(tubes: [Tube], drops: [u16], count: Int, largest: Int
   if count > 0 { no_coin_pays_more(tubes, drops, count - 1, largest) }
 }
 
-spec fn divides(divisor: Int, number: Int) -> Bool {
+pub spec fn divides(divisor: Int, number: Int) -> Bool {
   if divisor == 0 { number == 0 } else { number % divisor == 0 }
 }
 
