@@ -222,9 +222,7 @@ pub proof fn intake_scratch_is_bounded(
     <= (Int(highest) + largest).ceil_div(unit) + Int(highest).ceil_div(unit)
 
   most = intake.most_credit(prices, kinds)
-  prove most < highest + largest
   prove scratch_size(most, tubes) <= most / unit + 1
-  prove most / unit + 1 <= (Int(highest) + largest).ceil_div(unit)
   intake.steps_are_at_most(intake.highest_price(prices), kinds, highest, unit)
 }
 
@@ -254,8 +252,6 @@ pub proof fn intake_scratch_is_sized_once(
 
   most = intake.most_credit(prices, fitted_kinds)
   highest = intake.highest_price(prices)
-  prove credit <= most
-  prove intake.most_credit(prices, kinds) <= most
   scratch_is_sized_once(most, fitted_tubes, owed, tubes)
   scratch_is_sized_once(most, fitted_tubes, intake.most_credit(prices, kinds), tubes)
   intake.steps_are_at_most(highest, kinds, highest, intake.common_unit(fitted_kinds))

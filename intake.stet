@@ -83,10 +83,6 @@ fn answer(
   }
 
   for at, price in prices {
-    invariant every i in 0..at {
-      assured[i] == should_assure(prices[i] - credit, tubes, kinds, takes)
-    }
-
     assured[at] = if credit >= price {
       payable.has(credit - price, tubes)
     } else {
@@ -158,13 +154,9 @@ fn always_has_change(
       has_change_next = if kind.value >= left {
         payable.has(kind.value - left, tubes)
       } else {
-        next = step + kind.value / unit
-        prove due - next * unit == left - kind.value
-        prove step < next < steps
-        row[next] == free
+        row[step + kind.value / unit] == free
       }
 
-      prove has_change_next == has_change_after(kind.value, left, tubes, kinds, takes)
       if not has_change_next { has_change = false }
     }
 

@@ -52,9 +52,7 @@ proof fn with_share(
   require others[at].value == tubes[at].value, rules.can_drop(others[at], coins)
   claim can_be_paid(owed + (coins - drops[at]) * tubes[at].value, others)
 
-  changed = drops.with_item_at(at, coins)
   paid_with_share(tubes, others, drops, at, coins, tubes.size)
-  prove rules.is_exact_payout(owed + (coins - drops[at]) * tubes[at].value, others, changed)
 }
 
 proof fn paid_with_share(
@@ -108,7 +106,6 @@ proof fn by_first_piece(due: Int, tubes: [Tube], kinds: [Kind], takes: [Bool]) {
     prove every way: Way {
       if just_covers(way, due, kinds, takes) { can_be_paid(way.pieces.sum() - due, tubes) }
     } by {
-      prove intake_rules.is_taken(way.pieces[0], kinds, takes)
       goes_on(way, due, tubes, kinds, takes)
     }
   }
@@ -120,6 +117,7 @@ proof fn starts_with(piece: u32, due: Int, tubes: [Tube], kinds: [Kind], takes: 
   claim has_change_after(piece, due, tubes, kinds, takes)
 
   if piece >= due {
+    // The piece is a whole way by itself.
     prove just_covers(Way { pieces: [piece] }, due, kinds, takes)
   } else {
     prove every rest: Way {
@@ -146,6 +144,4 @@ proof fn goes_on(way: Way, due: Int, tubes: [Tube], kinds: [Kind], takes: [Bool]
 pub proof fn steps_are_at_most(due: u32, kinds: [Kind], most: u32, unit: Unit) {
   require due <= most, intake_rules.is_common_unit(unit, kinds)
   claim steps_in(due, kinds) <= Int(most).ceil_div(unit)
-
-  prove unit <= common_unit(kinds)
 }

@@ -56,7 +56,6 @@ pub fn find_payable(most: u32, tubes: [Tube], edit row: [Cost]) -> Unit {
     if owed <= most { is_right_about(unit, row, owed, tubes) }
   } by {
     payable_means_paid(owed, tubes)
-    prove is_lowest(:fewest_reserve_coins, row[owed / unit], tubes, unit, owed / unit)
   }
 
   unit
@@ -74,6 +73,8 @@ pub spec fn is_right_about(unit: Unit, row: [Cost], owed: u32, tubes: [Tube]) ->
     and (owed % unit == 0 and row[owed / unit] != unpayable) == rules.can_be_paid(owed, tubes)
 }
 
+// Returns whether `owed` can be paid. `tubes` are those that were searched, and only proofs use
+// them.
 pub fn Payable.has(self, owed: u32, tubes: [Tube]) -> Bool {
   proved require is_right_about(@unit, @row, owed, tubes)
   claim result == rules.can_be_paid(owed, tubes)
