@@ -1,7 +1,9 @@
 # Notes
 
 ## Open questions
-None.
+- **Should a piece that reaches the highest price have to buy something that isn't free?** The ticket
+  allows a price of 0, and asks only that some price could be sold. So with a free item on the list,
+  any piece that can be paid back is taken, even if it can buy nothing else. Nobody loses money.
 
 ## Rules that must always hold
 1. **Exact.** I get exactly the change that I'm owed, or I'm told that it can't be paid.
@@ -44,7 +46,6 @@ None.
 - Reserves never alter which kinds are taken, or which prices are assured.
 - A piece counts as stock for its own refund and sale, unless it goes to the cash box, or its tube is
   jammed or holds 65,535. Pieces that aren't yet inserted never count as stock for an assurance.
-- A price of 0 is a price like any other, so a piece that can be paid back can always buy it.
 - A wrong kind fails the call even if its tube is jammed, or there are no prices. A slot with no tube
   holds another value, so a kind whose tube is taken out has to go to the cash box.
 - Asking what to take needs its full scratch at any credit, so a shortage shows while the machine is

@@ -1,8 +1,9 @@
 # change
 
 A library for vending machine firmware in C. It plans exact change from the coins on hand, and goes
-easy on the tubes that are running low. It keeps no state, and needs no heap, under 2 KB of stack,
-and nothing from the C library but `memset`. It builds for 64-bit x86 and Arm processors.
+easy on the tubes that are running low. It also says which coins and notes the machine may take. It
+keeps no state, and needs no heap, under 2 KB of stack, and nothing from the C library but `memset`.
+It builds for 64-bit x86 and Arm processors.
 
 ## Using it
 Put this in vend.c:
@@ -36,13 +37,47 @@ dist/vend   # 0 nickels, 3 dimes, 0 quarters
 | `change_can_pay(owed, tubes, scratch)` | Says before a sale whether exact change is possible. The answer is in `.ok`. If `scratch` is too small, `.kind` is `change_BoolOrProblem_failed`, and `.ok` is false. |
 | `change_plan(owed, tubes, scratch, drops)` | Fills in how many coins to drop from each tube. It fails with `no_exact_change`, `scratch_too_small` or `wrong_drops_size`. |
 | `change_scratch_size(owed, tubes)` | Says how many 16-byte entries `scratch` needs: `owed / unit + 1`, where `unit` is the greatest common divisor of the coins' values. Ask once, for the most change that you give, with every kind of coin that may be fitted. |
+| `change_what_to_take(credit, tubes, prices, kinds, scratch, takes, assured)` | Fills in whether to take each kind of money, and whether change is assured for each price. It fails with `wrong_answers_size`, `wrong_kind_value`, `wrong_kind_tube` or `scratch_too_small`, and then every answer is false. |
+| `change_intake_scratch_size(prices, kinds, tubes)` | Says how many entries `scratch` needs for that call, and for paying any change or refund that follows. Ask once, with every kind and tube that may be fitted. |
 
 **After a jam,** update the counts, set that tube's `is_jammed`, and plan what's still owed.
 [hosts/c/machine.c](hosts/c/machine.c) does that with simulated motors, and is the place to start
 from. `sh test/hosts.sh` builds it and runs the C tests, and then `dist/demo` shows a few sales.
 
 The buffers of one call mustn't overlap, and calls that run at the same time each need their own
-`scratch` and `drops`.
+`scratch`, `drops`, `takes` and `assured`.
+
+## Taking money
+Call `change_what_to_take` when idle and after each coin or note, as `machine_refresh` does in
+machine.c. Switch the slots by `takes`, and light "exact change only" by `assured`. The tubes' counts
+include any coins of the credit. Each kind says where it would drop just now:
+
+    change_Kind quarter = {.value = 25, .tube = {.is_some = true, .value = 2}};  // Into tubes[2].
+    change_Kind note = {.value = 500};                                           // Into the cash box.
+
+**A piece is taken** exactly when all of these hold, counting it into the credit and into its tube. A
+tube that's jammed or holds 65,535 acts as the cash box.
+1. The credit before it is below the highest price, and the new credit fits in 32 bits.
+2. The new credit could be paid back exactly. The coin return is `change_plan` of the credit.
+3. If the new credit reaches the highest price, some price could be sold with exact change.
+
+**A price is assured** if the tubes as they are now could pay its change, however the customer covers
+it with the kinds that are taken. One that isn't covered yet needs some kind to be taken. That speaks
+of change alone, so a later piece may still be refused.
+
+**Scratch.** If the highest price is above 0, and it and every value are multiples of `unit`, then
+`(2 * highest price + largest kind) / unit` entries are enough. That's 600 for prices up to $5 and
+notes up to $20, in multiples of 5 cents. A credit that didn't come from taking pieces as told also
+needs `change_scratch_size(credit, tubes)` entries, if that's more.
+
+In [a simulation](hosts/c/customers.c) of 15,000 customers, with 40 each of nickels, dimes and
+quarters, taking everything left 46 with neither their item nor a refund. Asking first left none, and
+made 14,876 sales in place of 14,898. A jam during a payout can still leave someone short, which is
+for the firmware to settle. The sample machine keeps the remainder as credit.
+
+Sixty prices up to $5, eight kinds up to $20 and six tubes of 100 take about a millisecond or less on
+a desktop processor. Sixty prices up to €99.99, a €100 note and sixteen tubes of 255 take under 0.2 s.
+The time grows as a plan's does with the amount and the coins, and also with the number of prices.
 
 ## How it chooses
 Of all the exact payouts, it picks one that takes the fewest coins out of reserves, which is none if
@@ -93,6 +128,18 @@ zeros. Every call returns, without a panic or an allocation.
 smaller one, however the counts, reserves and jams change, and if tubes are taken out. A new kind of
 coin may need more.
 
+For `change_what_to_take`, with any credit, tubes, prices and kinds:
+- Each answer is exactly what "Taking money" says, so money is refused for no other reason.
+- If a piece is taken, the tubes then hold a payout of the whole credit. So `change_plan` finds one.
+- If a price was assured and is covered with the kinds then taken, stopping there, the tubes hold a
+  payout of its change, so long as they've lost no coins and none has jammed.
+- It fails exactly when there's room for the wrong number of answers, a kind is wrong, or `scratch`
+  is under the size above. It says which, and leaves every answer false. It always returns, without
+  a panic or an allocation.
+- `change_intake_scratch_size` is within the formula above. It's enough at every credit that taking
+  pieces as told can lead to, and for paying any part of that credit. That holds however the counts,
+  reserves, jams and routes change, and if tubes or kinds are taken out. Other prices may need more.
+
 **Where the proofs stop.** They're about one call of the Stet code, and trust the compiler and its
 generated C. They don't limit a call's time. C has to pass true sizes, and the library can't know if
 the counts are wrong. Buffers that overlap are checked for on every call, which then traps.
@@ -101,10 +148,11 @@ the counts are wrong. Buffers that overlap are checked for on every call, which 
 - Which of two equally good payouts is picked, against a model that tries every payout. If the two
   differ in size, that can also decide whether the exception applies.
 - Whether the points are a good policy, by the simulation.
-- All of the C, including the recovery from a jam, the check for overlap, the example above, and
-  that `.ok` is false when `change_can_pay` fails.
+- All of the C, including the sample machine's slots and coin return, the recovery from a jam, the
+  check for overlap, the first example, and that `.ok` is false when `change_can_pay` fails.
+- That `change_what_to_take` answers for those sixty prices up to $5 in under 10 ms.
 - That a release links with nothing but `memset`, and that its stack bound and an optimized caller's
   frame come to under 2 KB ([test/bare.sh](test/bare.sh)). For Arm, only the archive's list of needs
   and its stack bound are checked, and nothing is linked or run.
 
-The times above were measured by hand.
+The other times above were measured by hand.
