@@ -1,19 +1,25 @@
 # Notes
 
 ## Open questions
-- **Should a piece that reaches the highest price have to buy something that isn't free?** The ticket
-  allows a price of 0, and asks only that some price could be sold. So with a free item on the list,
-  any piece that can be paid back is taken, even if it can buy nothing else. Nobody loses money.
+- **May a handful limit dip into a reserve that could be left alone?** Read by itself, "pay with the
+  fewest coins" would. But SPEC.md and rule 4 forbid that, and the ticket only gives up sparing a tube
+  that's running low. So the reserve wins: with 40 dimes, and 4 quarters that are all in reserve, $1 is
+  ten dimes at any limit.
+- **Should reserve coins settle a tie between two smallest payouts?** "Settle a tie as today" is read
+  as the order of the tubes. So if some reserve has to be used anyway, a limit can take a reserve coin
+  from one tube while a later tube, which is nearly out too, has that coin to spare.
 
 ## Rules that must always hold
 1. **Exact.** I get exactly the change that I'm owed, or I'm told that it can't be paid.
 2. **Real coins.** A plan never asks a tube for more coins than it holds, or a jammed tube for any.
 3. **No missed payout.** If the coins on hand can make my change, I get it.
-4. **Reserves.** My reserves aren't touched if some payout could leave them all alone.
+4. **Reserves.** My reserves aren't touched if some payout could leave them all alone, whatever my
+   handful limit.
 5. **Scarce coins.** A tube that's running low is spared, but not at the price of a fistful: more
    than 4.5 times the coins of the smallest payout that rule 4 allows. That goes for a tube that's
    down to its reserve too, once some reserve has to be used. If well stocked tubes can stand in for
-   it, one more coin is never too high a price.
+   it, one more coin is never too high a price. But if that plan is over my handful limit, a smaller
+   handful matters more than sparing the tube.
 6. **A straight answer.** What I'm told before the sale is what happens after it, if the tubes
    haven't changed.
 7. **Sized once.** Scratch for the most change that I give is enough for any smaller amount,
@@ -27,6 +33,9 @@
 10. **No needless refusal.** My money is refused only if the credit already covers the highest price,
     the new credit wouldn't fit in an amount or couldn't be paid back, or it would reach the highest
     price and buy nothing with exact change. A call that fails refuses everything, and assures nothing.
+11. **Within my limit.** A plan that's already within my handful limit doesn't change.
+12. **Never more coins.** A limit never gives me more coins than I'd get without it.
+13. **No lost sale.** A limit never costs me a sale or a refund.
 
 ## Other rules
 - A reserve never blocks a sale: change counts as possible even if it needs reserve coins.
@@ -38,12 +47,18 @@
   tube, and is never used.
 - Of two equally good payouts, the one with fewer coins from the last tube wins, then from the tube
   before that, and so on. If just one of them is a fistful, that can decide whether a reserve is spared.
+- A plan that's over the handful limit gives way to the payout with the fewest coins that rule 4
+  allows, and of those the one with the fewest points. If none has fewer coins, the plan stands. Either
+  is paid even if it's over the limit, and a limit of 0 is no limit.
+- The limit is for one plan. After a jam, the remainder has the whole limit again.
 - If a jam leaves a remainder that can't be paid exactly, the library offers no near amount. The
   firmware settles it.
 - A machine with every tube taken out refuses any change, and needs no extra scratch to say so.
 - Owing nothing succeeds whatever the stock, and drops nothing. It still needs one entry of scratch.
 - Amounts and values are 32-bit, in any one unit. Counts and reserves are 16-bit.
 - Reserves never alter which kinds are taken, or which prices are assured.
+- A free item counts as a price that can be sold. So with one on the list, a piece that reaches the
+  highest price is taken if it can be paid back, even if it can buy nothing else.
 - A piece counts as stock for its own refund and sale, unless it goes to the cash box, or its tube is
   jammed or holds 65,535. Pieces that aren't yet inserted never count as stock for an assurance.
 - A wrong kind fails the call even if its tube is jammed, or there are no prices. A slot with no tube
