@@ -17,7 +17,12 @@ const nearly_out_margin = 3
 
 // What a search keeps as low as it can. Points settle a tie in either count of coins, and reserve
 // coins settle a tie in points.
-pub type Goal = fewest_reserve_coins | fewest_coins | fewest_points
+pub type Goal =
+  | fewest_reserve_coins
+  | fewest_coins
+  // The same, among only the payouts that leave every reserve alone.
+  | fewest_coins_above_reserves
+  | fewest_points
 
 // What a payout costs the machine and its customer. Lower is better. The coins that are counted are
 // those out of reserves, or all of them in a search for the smallest payout.
@@ -45,6 +50,11 @@ pub spec fn Cost.is_modest(self) -> Bool {
   0 <= @counted_coins <= 1 << 40 and 0 <= @points <= 1 << 40
 }
 
+// Returns the most coins that a search for this goal may take from a tube.
+pub fn most_coins(goal: Goal, tube: Tube) -> u16 {
+  if goal == :fewest_coins_above_reserves { tube.spare() } else { tube.available() }
+}
+
 // Returns the cost of dropping this many coins from a tube.
 pub fn of_dropping(goal: Goal, tube: Tube, coins: u16) -> Cost {
   claim result.counted_coins == rules.counted_from(goal, tube, coins)
@@ -58,7 +68,7 @@ pub fn of_dropping(goal: Goal, tube: Tube, coins: u16) -> Cost {
   Cost {
     counted_coins: match goal {
       :fewest_reserve_coins | :fewest_points => taken_below(tube, coins, reserve)
-      :fewest_coins => Int(coins)
+      :fewest_coins | :fewest_coins_above_reserves => Int(coins)
     },
     points: plentiful * plentiful_points + low * low_points + nearly_out * nearly_out_points,
   }

@@ -95,7 +95,7 @@ pub spec fn score(goal: Goal, tubes: [Tube], drops: [u16], from: Int, to: Int) -
 pub spec fn counted_from(goal: Goal, tube: Tube, coins: Int) -> Int {
   match goal {
     :fewest_reserve_coins | :fewest_points => reserve_coins_from(tube, coins)
-    :fewest_coins => coins
+    :fewest_coins | :fewest_coins_above_reserves => coins
   }
 }
 

@@ -202,9 +202,10 @@ fn choose(goal: Goal, tubes: [Tube], at: Size, unit: Unit, others: [Cost], amoun
 
   tube = tubes[at]
   worth = tube.value / unit
+  most = cost.most_coins(goal, tube)
   var best = Choice { coins: 0, cost: others[amount] }, coins: u16 = 0, rest: Int = amount
-  while coins < tube.available() and rest >= worth {
-    invariant coins <= tube.available() and 0 <= rest == amount - coins * worth
+  while coins < most and rest >= worth {
+    invariant coins <= most and 0 <= rest == amount - coins * worth
     invariant lowest.is_stored(
       best.cost,
       lowest.up_to(goal, tubes[..at], tube, coins, unit, amount),
@@ -219,6 +220,6 @@ fn choose(goal: Goal, tubes: [Tube], at: Size, unit: Unit, others: [Cost], amoun
     if total.is_below(best.cost, goal) { best = Choice { coins, cost: total } }
   }
 
-  proof lowest.too_many_coins(goal, tubes[..at], tube, coins, tube.available(), unit, amount)
+  proof lowest.too_many_coins(goal, tubes[..at], tube, coins, most, unit, amount)
   best
 }

@@ -19,6 +19,22 @@ test "of the payouts with the fewest coins, one that spares a low tube wins" {
   expect searched(:fewest_coins, 50, tubes) == ([0, 2], 2)
 }
 
+test "the smallest payout above the reserves goes right down to them, and no further" {
+  tubes = [Tube { value: 25, count: 7, reserve: 5 }, Tube { value: 10, count: 60, reserve: 5 }]
+  expect searched(:fewest_coins, 100, tubes) == ([4, 0], 4)
+  expect searched(:fewest_coins_above_reserves, 100, tubes) == ([2, 5], 7)
+}
+
+test "a tube that's jammed or under its reserve has nothing above it" {
+  tube = each(
+    Tube { value: 25, count: 4, reserve: 5 },
+    Tube { value: 25, count: 60, reserve: 5, is_jammed: true },
+  )
+
+  var row = List.filled(2, free)
+  expect lowest_cost(:fewest_coins_above_reserves, 25, [tube], edit row) == unpayable
+}
+
 test "by points alone, a reserve dime gives way to two nickels, but a dollar doesn't to twenty" {
   tubes = [
     Tube { value: 100, count: 5, reserve: 5 },

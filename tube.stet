@@ -18,3 +18,8 @@ pub type Unit = u32 where it > 0
 pub fn Tube.available(self) -> u16 {
   if @is_jammed or @value == 0 { 0 } else { @count }
 }
+
+// Returns the most coins that a plan can take from this tube and leave its reserve alone.
+pub fn Tube.spare(self) -> u16 {
+  if @available() > @reserve { @available() - @reserve } else { 0 }
+}
