@@ -6,7 +6,7 @@
 must not panic
 must terminate
 
-import ./cost { Cost, unpayable }
+import ./cost { Cost, Goal, unpayable }
 import ./intake
 import ./intake_rules
 import ./kind { Kind }
@@ -192,6 +192,40 @@ export fn plan(owed: u32, tubes: [Tube], edit scratch: [Cost], edit drops: [u16]
     // The plan that's being passed over shows that this search will find a payout too.
     proof search.no_payout_is_cheaper(:fewest_points, owed, tubes, drops)
     _ = search.write_cheapest(:fewest_points, owed, tubes, edit scratch, edit drops)
+  }
+}
+
+// Plans as `plan` does, but tries harder for a small handful if that plan has more than `limit`
+// coins. A limit of 0 is no limit. It needs the same scratch, and fails for the same causes.
+//
+// A plan that's over the limit gives way to the payout with the fewest coins, and of those the one
+// with the fewest points, even if that empties a low tube. But it still leaves every reserve alone
+// if any payout can. If no such payout has fewer coins, the plan stands. So the result may still be
+// over the limit.
+export fn plan_with_limit(
+  owed: u32,
+  tubes: [Tube],
+  limit: u16,
+  edit scratch: [Cost],
+  edit drops: [u16],
+) fails Problem {
+  claim never allocates
+
+  plan(owed, tubes, edit scratch, edit drops)
+  if limit == 0 { return }
+
+  var coins = 0, uses_a_reserve = false
+  for at, tube in tubes {
+    coins += drops[at]
+    if drops[at] > tube.spare() { uses_a_reserve = true }
+  }
+
+  if coins <= limit { return }
+
+  // `plan` uses a reserve only if every payout does. Otherwise the reserves outrank the limit.
+  goal: Goal = if uses_a_reserve { :fewest_coins } else { :fewest_coins_above_reserves }
+  if search.lowest_cost(goal, owed, tubes, edit scratch).counted_coins < coins {
+    _ = search.write_cheapest(goal, owed, tubes, edit scratch, edit drops)
   }
 }
 

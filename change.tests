@@ -19,6 +19,12 @@ fn planned(owed: u32, tubes: [Tube]) -> List<u16> {
   drops
 }
 
+fn limited(owed: u32, tubes: [Tube], limit: u16) -> List<u16> {
+  var scratch = scratch_for(owed, tubes), drops = List.filled(tubes.size, u16(9))
+  plan_with_limit(owed, tubes, limit, edit scratch, edit drops)
+  drops
+}
+
 fn is_payable(owed: u32, tubes: [Tube]) -> Bool {
   var scratch = scratch_for(owed, tubes)
   can_pay(owed, tubes, edit scratch)
@@ -215,6 +221,76 @@ test "large coins need no more scratch than small ones" {
   expect scratch_size(u32.max_value(), tubes) == 5
   expect planned(3_000_000_000, tubes) == [1, 1]
   expect planned(u32.max_value(), tubes) fails :no_exact_change
+}
+
+fn stocked(nickels: u16, dimes: u16, quarters: u16) -> List<Tube> {
+  tubes_of([(5, nickels), (10, dimes), (25, quarters)])
+}
+
+test "a plan that's within the limit, or has none, still spares a low tube" {
+  expect limited(100, stocked(40, 40, 4), each(0, 10, 65_535)) == [0, 10, 0]
+  expect limited(80, stocked(0, 40, 3), 8) == [0, 8, 0]
+}
+
+test "a plan that's over the limit gives way to the fewest coins, even if they're over it too" {
+  expect limited(100, stocked(40, 40, 4), each(9, 3)) == [0, 0, 4]
+  expect limited(80, stocked(0, 40, 3), 7) == [0, 3, 2]
+}
+
+test "a plan that's over the limit stands if no payout is smaller" {
+  tubes = stocked(0, 20, 80)
+  expect limited(30, tubes, 2) == [0, 3, 0] and is_payable(30, tubes)
+
+  // The first tube's dime is as few coins and as few points, but more of a reserve.
+  expect limited(110, reserved_tubes([(10, 5, 5), (10, 6, 5), (100, 5, 5)]), 1) == [0, 1, 1]
+}
+
+test "of the smallest payouts, a limit picks by points, and a tie goes to the earlier tube" {
+  tubes = tubes_of([(10, 40), (25, 4), (25, 4)])
+  expect limited(100, tubes, 0) == [10, 0, 0]
+  expect limited(100, tubes, 8) == [0, 3, 1]
+}
+
+test "a limit doesn't draw on a jammed tube" {
+  var tubes = stocked(40, 40, 3)
+  tubes[2].is_jammed = true
+  expect limited(75, tubes, 5) == [1, 7, 0]
+}
+
+test "with a limit, an amount that can't be made is refused, and owing nothing drops nothing" {
+  tubes = stocked(0, 0, 20)
+  var scratch = scratch_for(30, tubes), drops: List<u16> = [1, 1, 1]
+  expect plan_with_limit(30, tubes, 1, edit scratch, edit drops) fails :no_exact_change
+  expect drops == [0, 0, 0]
+  expect limited(0, tubes, 1) == [0, 0, 0]
+}
+
+test "with a limit, wrong buffers fail the call, and leave nothing to drop" {
+  tubes = stocked(40, 40, 4)
+  var scratch = scratch_for(95, tubes), drops: List<u16> = [1, 1, 1]
+  expect plan_with_limit(100, tubes, 1, edit scratch, edit drops) fails :scratch_too_small
+  expect drops == [0, 0, 0]
+
+  drops = [1, 1]
+  expect plan_with_limit(95, tubes, 1, edit scratch, edit drops) fails :wrong_drops_size
+  expect drops == [0, 0]
+}
+
+test "a limit doesn't dip into a reserve that could be left alone" {
+  expect limited(100, reserved_tubes([(10, 40, 0), (25, 4, 4)]), 9) == [10, 0]
+  expect limited(200, reserved_tubes([(100, 5, 5), (5, 60, 5)]), 1) == [0, 40]
+}
+
+test "a limit takes a low tube right down to its reserve" {
+  tubes = reserved_tubes([(10, 40, 5), (25, 7, 5), (100, 5, 5)])
+  expect limited(100, tubes, 0) == [10, 0, 0]
+  expect limited(100, tubes, 9) == [5, 2, 0]
+}
+
+test "once a reserve has to be used, a limit may take more of it" {
+  tubes = reserved_tubes([(5, 15, 0), (25, 4, 4)])
+  expect limited(100, tubes, 0) == [15, 1]
+  expect limited(100, tubes, 12) == [0, 4]
 }
 
 // The model lists every exact payout, and judges them one coin at a time.

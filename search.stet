@@ -33,7 +33,7 @@ pub spec fn is_payable(owed: u32, tubes: [Tube]) -> Bool {
 
 // Returns the cost of the cheapest payout of `owed`, or `unpayable` if there's no payout.
 pub fn lowest_cost(goal: Goal, owed: u32, tubes: [Tube], edit row: [Cost]) -> Cost {
-  require row.size >= row_size(owed, tubes)
+  proved require row.size >= row_size(owed, tubes)
   claim lowest.is_stored(result, lowest_score(goal, owed, tubes), owed)
 
   unit = common_unit(tubes)
@@ -91,7 +91,7 @@ pub fn write_cheapest(
   edit row: [Cost],
   edit drops: [u16],
 ) -> Size {
-  require row.size >= row_size(owed, tubes), drops.size == tubes.size
+  proved require row.size >= row_size(owed, tubes), drops.size == tubes.size
   proved require lowest_score(goal, owed, tubes) is not none
   claim result == drops.sum()
   claim rules.is_best(goal, owed, tubes, drops) by {
