@@ -343,13 +343,30 @@ fn model_plan(tubes: [Tube], payouts: [List<u16>]) -> List<u16>? {
   })
 }
 
+fn model_limited(tubes: [Tube], payouts: [List<u16>], limit: u16) -> List<u16>? {
+  usual = try model_plan(tubes, payouts)
+  if limit == 0 or model_handful(usual) <= limit { return usual }
+
+  sparing = payouts.filter(payout => model_cost(tubes, payout).0 == 0)
+  allowed = if sparing.is_empty() { payouts } else { sparing[..] }
+  smaller = allowed.filter(payout => model_handful(payout) < model_handful(usual))
+  smaller.min_by(payout => (model_handful(payout), model_cost(tubes, payout).1)) else usual
+}
+
 fn expect_a_best_payout(owed: u32, tubes: [Tube]) {
   payouts = exact_payouts(owed, tubes)
   expect is_payable(owed, tubes) == not payouts.is_empty()
   if model_plan(tubes, payouts) is some(best) {
     expect planned(owed, tubes) == best
+
+    // These are the limits on either side of the plan's size, and the tightest, and none.
+    coins = u16(model_handful(best))
+    for limit in [coins, max(coins, 1) - 1, 1, 0] {
+      expect some(limited(owed, tubes, limit)) == model_limited(tubes, payouts, limit)
+    }
   } else {
     expect planned(owed, tubes) fails :no_exact_change
+    expect limited(owed, tubes, 1) fails :no_exact_change
   }
 }
 
