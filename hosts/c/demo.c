@@ -54,6 +54,28 @@ static Machine stocked(uint16_t nickels, uint16_t dimes, uint16_t quarters, uint
   }};
 }
 
+// A machine that's low on quarters, with no reserves, no dollar coins and one item, at $1.25.
+static Machine low_on_quarters(uint16_t handful_limit) {
+  Machine machine = stocked(40, 40, 4, 0);
+  for (int i = 0; i < TUBE_COUNT; i++) machine.tubes[i].reserve = 0;
+  machine.prices[machine.item_count++] = 125;
+  machine.handful_limit = handful_limit;
+  machine_refresh(&machine);
+  return machine;
+}
+
+// A customer inserts a $1 note and presses the coin return, or else buys the item with two.
+static void pay_in_notes(const char *situation, Machine machine, int notes) {
+  printf("%s, $%d in notes:", situation, notes);
+  for (int i = 0; i < notes; i++) machine_insert(&machine, ONE_DOLLAR_NOTES);
+
+  Payout payout;
+  bool is_sold = machine_buy(&machine, 0, &payout);
+  if (!is_sold) payout = machine_return_coins(&machine);
+  printf(is_sold ? " change" : " coin return");
+  print_payout(&machine, payout);
+}
+
 int main(void) {
   serve("Full tubes", stocked(60, 60, 60, 60), 145);
   serve("No nickels", stocked(0, 60, 60, 60), 30);
@@ -75,4 +97,18 @@ int main(void) {
   visit("Only quarters", stocked(0, 0, 20, 0), ONE_DOLLAR_NOTES, 2);
   visit("Empty tubes", stocked(0, 0, 0, 0), QUARTERS, 3);
   visit("Every tube taken out", (Machine){0}, QUARTERS, 1);
+
+  pay_in_notes("No handful limit", low_on_quarters(0), 1);
+  pay_in_notes("A limit of 9", low_on_quarters(9), 1);
+  pay_in_notes("No handful limit", low_on_quarters(0), 2);
+  pay_in_notes("A limit of 5", low_on_quarters(5), 2);
+
+  // Two nickels drop before the jam. Sparing the dimes then takes five more, and the limit is for
+  // those alone.
+  Machine low_on_dimes = stocked(60, 12, 60, 60);
+  low_on_dimes.jams_on_try[QUARTERS] = 1;
+  low_on_dimes.handful_limit = 5;
+  serve("A limit of 5, and the quarter jams", low_on_dimes, 35);
+  low_on_dimes.handful_limit = 4;
+  serve("A limit of 4, and the quarter jams", low_on_dimes, 35);
 }

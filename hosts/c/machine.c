@@ -53,8 +53,9 @@ Payout machine_pay(Machine *machine, uint32_t owed) {
   // Each pass either pays in full or takes a tube out of use, so this ends.
   while (payout.unpaid > 0) {
     uint16_t drops[TUBE_COUNT];
-    change_NothingOrProblem planned = change_plan(
-        payout.unpaid, tubes_of(machine), scratch, (change_MutableU16Slice){drops, TUBE_COUNT});
+    change_NothingOrProblem planned = change_plan_with_limit(
+        payout.unpaid, tubes_of(machine), machine->handful_limit, scratch,
+        (change_MutableU16Slice){drops, TUBE_COUNT});
     if (planned.kind == change_NothingOrProblem_failed) {
       assert(planned.failed == change_Problem_no_exact_change);  // Any other is a bug of ours.
       break;

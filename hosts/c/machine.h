@@ -28,6 +28,10 @@ typedef struct {
 
   // For the simulation: which try of each motor will jam. 1 is the next, and 0 is never.
   unsigned jams_on_try[TUBE_COUNT];
+
+  // The operator's setting, for change and the coin return: a plan with more coins than this gives
+  // way to a smaller handful, if there is one. 0 is off.
+  uint16_t handful_limit;
 } Machine;
 
 // What the customer got.
@@ -54,7 +58,8 @@ Payout machine_return_coins(Machine *machine);
 bool machine_can_pay(const Machine *machine, uint32_t owed);
 
 // Drops `owed` cents in change, and keeps the stock counts up to date. It works around jams, and
-// leaves something unpaid only if the tubes that still work can't make that amount.
+// leaves something unpaid only if the tubes that still work can't make that amount. After a jam,
+// the remainder has the whole handful limit again.
 // `owed` must be at most MAX_CHANGE.
 Payout machine_pay(Machine *machine, uint32_t owed);
 
