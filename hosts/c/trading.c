@@ -1,11 +1,12 @@
 // Runs a simulated machine through many restocking rounds, and checks every payout. It also serves
 // the same customers with the largest coins that work, to compare the two ways.
 #include <stdio.h>
+#include <string.h>
 #include "check.h"
 #include "machine.h"
 #include "random.h"
 
-enum { ROUNDS = 500, CUSTOMERS_PER_ROUND = 150, RESERVE = 4 };
+enum { ROUNDS = 500, CUSTOMERS_PER_ROUND = 150, RESERVE = 4, HANDFUL = 12 };
 
 // How many coins the operator loads. The rounds take turns, so that each tube gets to run low.
 typedef struct { int size; uint16_t counts[5][TUBE_COUNT]; } Loadings;
@@ -80,6 +81,27 @@ static bool pay_by_library(Machine *machine, uint32_t owed, Payout *payout) {
   return true;
 }
 
+static int coins_in(const Payout *payout) {
+  int coins = 0;
+  for (int i = 0; i < TUBE_COUNT; i++) coins += payout->dropped[i];
+  return coins;
+}
+
+// Pays with a handful limit, and compares that with what the same machine would do without one.
+static bool pay_with_limit(Machine *machine, uint32_t owed, Payout *payout) {
+  Machine unlimited = *machine;
+  unlimited.handful_limit = 0;
+  Payout usual = machine_pay(&unlimited, owed);
+
+  machine->handful_limit = HANDFUL;
+  bool is_paid = pay_by_library(machine, owed, payout);
+  CHECK(is_paid == (usual.unpaid == 0));
+  if (coins_in(&usual) <= HANDFUL || coins_in(payout) >= coins_in(&usual)) {
+    CHECK(memcmp(payout->dropped, usual.dropped, sizeof usual.dropped) == 0);
+  }
+  return is_paid;
+}
+
 // Takes one customer's money, and returns the change that they're owed. Coins go into their tubes
 // while there's room, and notes go to the cash box.
 static uint32_t take_money(Machine *machine) {
@@ -99,7 +121,7 @@ static uint32_t take_money(Machine *machine) {
   return credit - price;
 }
 
-typedef struct { long sales, lost_sales, short_payouts, coins, emptied_tubes; } Totals;
+typedef struct { long sales, lost_sales, short_payouts, coins, heaps, emptied_tubes; } Totals;
 
 static Totals trade(const char *title, const Loadings *loadings, Payer *pay, bool has_jams) {
   Totals totals = {0};
@@ -117,15 +139,16 @@ static Totals trade(const char *title, const Loadings *loadings, Payer *pay, boo
       machine = after;
       totals.sales++;
       totals.short_payouts += payout.unpaid > 0;
+      totals.coins += coins_in(&payout);
+      totals.heaps += coins_in(&payout) > HANDFUL;
       for (int i = 0; i < TUBE_COUNT; i++) {
-        totals.coins += payout.dropped[i];
         totals.emptied_tubes += payout.dropped[i] > 0 && machine.tubes[i].count == 0;
       }
     }
   }
-  printf("%-18s %4ld tubes emptied, %5ld sales lost, %3ld left short, %.2f coins a sale\n", title,
-         totals.emptied_tubes, totals.lost_sales, totals.short_payouts,
-         (double)totals.coins / totals.sales);
+  printf("%-18s %4ld tubes emptied, %5ld sales lost, %3ld left short, %.2f coins a sale, %4ld over %d\n",
+         title, totals.emptied_tubes, totals.lost_sales, totals.short_payouts,
+         (double)totals.coins / totals.sales, totals.heaps, HANDFUL);
   return totals;
 }
 
@@ -133,6 +156,7 @@ int main(void) {
   Totals plain = trade("Largest first:", &mixed, pay_largest_first, false);
   Totals library = trade("Library:", &mixed, pay_by_library, false);
   Totals jammed = trade("Library and jams:", &mixed, pay_by_library, true);
+  trade("Library and limit:", &mixed, pay_with_limit, false);
   CHECK(library.emptied_tubes < plain.emptied_tubes);
   CHECK(library.coins < plain.coins * 1.1);
   CHECK(jammed.short_payouts > 0);  // Otherwise the check of an unpaid remainder never ran.
@@ -140,4 +164,5 @@ int main(void) {
   puts("With no dollars:");
   trade("Largest first:", &no_dollars, pay_largest_first, false);
   trade("Library:", &no_dollars, pay_by_library, false);
+  trade("Library and limit:", &no_dollars, pay_with_limit, false);
 }
