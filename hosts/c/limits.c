@@ -9,7 +9,20 @@
 
 enum { MAX_TUBES = 16 };
 
+// Checks that a plan pays what's owed from coins that are there, and returns how many it drops.
+static uint64_t checked_coins(uint32_t owed, change_TubeSlice tubes, const uint16_t *drops) {
+  uint64_t paid = 0, coins = 0;
+  for (size_t i = 0; i < tubes.size; i++) {
+    CHECK(drops[i] <= tubes.data[i].count);
+    paid += (uint64_t)drops[i] * tubes.data[i].value;
+    coins += drops[i];
+  }
+  CHECK(paid == owed);
+  return coins;
+}
+
 // Plans a payout with scratch that's exactly large enough and full of junk, and checks its total.
+// It then plans it again with the tightest limit.
 static void pay(const char *title, uint32_t owed, const change_Tube *tubes, size_t tube_count) {
   change_TubeSlice slice = {tubes, tube_count};
   size_t size = change_scratch_size(owed, slice);
@@ -23,13 +36,12 @@ static void pay(const char *title, uint32_t owed, const change_Tube *tubes, size
       change_plan(owed, slice, scratch, (change_MutableU16Slice){drops, tube_count});
   printf("%s: %.2f ms\n", title, 1000.0 * (clock() - start) / CLOCKS_PER_SEC);
   CHECK(planned.kind == change_NothingOrProblem_ok);
+  uint64_t coins = checked_coins(owed, slice, drops);
 
-  uint64_t paid = 0;
-  for (size_t i = 0; i < tube_count; i++) {
-    CHECK(drops[i] <= tubes[i].count);
-    paid += (uint64_t)drops[i] * tubes[i].value;
-  }
-  CHECK(paid == owed);
+  start = clock();
+  planned = change_plan_with_limit(owed, slice, 1, scratch, (change_MutableU16Slice){drops, tube_count});
+  printf("  With a limit of 1: %.2f ms\n", 1000.0 * (clock() - start) / CLOCKS_PER_SEC);
+  CHECK(planned.kind == change_NothingOrProblem_ok && checked_coins(owed, slice, drops) <= coins);
   free(scratch.data);
 }
 
@@ -73,6 +85,12 @@ static bool plan_stops(change_TubeSlice tubes, change_MutableCostSlice scratch, 
   return false;
 }
 
+static bool limited_plan_stops(change_TubeSlice tubes, change_MutableCostSlice scratch, uint16_t *drop) {
+  if (setjmp(stopped_at)) return true;
+  change_plan_with_limit(5, tubes, 1, scratch, (change_MutableU16Slice){drop, 1});
+  return false;
+}
+
 static void stops_if_buffers_overlap(void) {
   struct { change_Cost cells[2]; change_Tube tube; uint16_t drop; } memory = {.tube = {.value = 5, .count = 9}};
   change_TubeSlice tubes = {&memory.tube, 1};
@@ -84,9 +102,11 @@ static void stops_if_buffers_overlap(void) {
   CHECK(plan_stops(tubes, too_long, &apart));
   CHECK(plan_stops(tubes, scratch, &memory.tube.count));
   CHECK(plan_stops(tubes, scratch, (uint16_t *)&memory.cells[1]));
+  CHECK(limited_plan_stops(tubes, scratch, &memory.tube.count));
 
   // Buffers that only touch are fine.
   CHECK(!can_pay_stops(tubes, scratch) && !plan_stops(tubes, scratch, &memory.drop));
+  CHECK(!limited_plan_stops(tubes, scratch, &memory.drop));
   CHECK(memory.drop == 1 && memory.tube.count == 9);
   change_on_stop = NULL;
 }
