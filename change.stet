@@ -211,11 +211,68 @@ export fn plan_with_limit(
 ) fails Problem {
   claim never allocates
 
+  spec has_room = drops.size == tubes.size and scratch.size >= scratch_size(owed, tubes)
+  spec usual = plan_without_limit(owed, tubes, old scratch, old drops)
+
+  // **Exact** and **Real coins.**
+  claim if succeeds { rules.is_exact_payout(owed, tubes, drops) }
+  claim if fails {
+    every drop in drops { drop == 0 }
+  }
+
+  // **Within my limit.**
+  claim if limit == 0 or usual.sum() <= limit { drops == usual }
+
+  // **Never more coins.** The plan only changes for a smaller one.
+  claim drops == usual or drops.sum() < usual.sum()
+
+  // **No lost sale,** and **A straight answer.** It fails just as `plan` does.
+  claim if drops.size != tubes.size {
+    fails :wrong_drops_size
+  } else if not has_room {
+    fails :scratch_too_small
+  } else if search.is_payable(owed, tubes) {
+    succeeds
+  } else {
+    fails :no_exact_change
+  }
+
+  // **No missed payout,** and **Reserves.**
+  claim every other: List<u16> {
+    if has_room and rules.is_exact_payout(owed, tubes, other) {
+      succeeds and if rules.spares_reserves(tubes, other) { rules.spares_reserves(tubes, drops) }
+    }
+  }
+
+  // Over the limit, the only excuse for passing over a smaller payout is to leave the reserves
+  // alone. If the plan changed, the same goes for a payout with as few coins and fewer points.
+  claim every other: List<u16> {
+    if succeeds
+        and 0 < limit < usual.sum()
+        and rules.is_exact_payout(owed, tubes, other)
+        and (rules.spares_reserves(tubes, other) or not rules.spares_reserves(tubes, drops)) {
+      drops.sum() <= other.sum()
+        and (drops == usual or rules.is_as_good(:fewest_coins, tubes, drops, other))
+    }
+  } by {
+    search.no_payout_is_cheaper(:fewest_coins, owed, tubes, other)
+    if rules.spares_reserves(tubes, other) {
+      search.no_payout_is_cheaper(:fewest_coins_above_reserves, owed, tubes, other)
+    }
+
+    rules.every_coin_counts(tubes, other, tubes.size)
+    rules.every_coin_counts(tubes, drops, tubes.size)
+  }
+
   plan(owed, tubes, edit scratch, edit drops)
   if limit == 0 { return }
 
+  proof rules.coins_are_at_most_paid(tubes, drops, tubes.size)
   var coins = 0, uses_a_reserve = false
   for at, tube in tubes {
+    invariant coins == drops[..at].sum()
+    invariant uses_a_reserve == any i in 0..at { drops[i] > tubes[i].spare() }
+
     coins += drops[at]
     if drops[at] > tube.spare() { uses_a_reserve = true }
   }
@@ -226,7 +283,20 @@ export fn plan_with_limit(
   goal: Goal = if uses_a_reserve { :fewest_coins } else { :fewest_coins_above_reserves }
   if search.lowest_cost(goal, owed, tubes, edit scratch).counted_coins < coins {
     _ = search.write_cheapest(goal, owed, tubes, edit scratch, edit drops)
+    proof rules.every_coin_counts(tubes, drops, tubes.size)
   }
+}
+
+// What `plan` leaves in `drops`, given the same buffers.
+pub spec fn plan_without_limit(
+  owed: u32,
+  tubes: [Tube],
+  scratch: [Cost],
+  drops: [u16],
+) -> List<u16> {
+  var row = copy scratch, planned = copy drops
+  plan(owed, tubes, edit row, edit planned) catch _ {}
+  planned
 }
 
 // Returns how many entries `scratch` needs for `what_to_take`. That's enough at every credit that

@@ -14,7 +14,7 @@ pub spec fn of(goal: Goal, tubes: [Tube], unit: Unit, amount: Int) -> Score? {
   }
 
   last = tubes[tubes.size - 1]
-  up_to(goal, tubes[..tubes.size - 1], last, last.available(), unit, amount)
+  up_to(goal, tubes[..tubes.size - 1], last, cost.most_coins(goal, last), unit, amount)
 }
 
 // The same for `others` and one more tube, which gives at most `most` coins.
@@ -93,7 +93,7 @@ pub spec fn units_paid(tubes: [Tube], drops: [u16], count: Int, unit: Unit) -> I
 // The recurrence misses no payout: whatever the first `count` tubes pay, it finds one as cheap.
 pub proof fn misses_nothing(goal: Goal, tubes: [Tube], drops: [u16], count: Int, unit: Unit) {
   require 0 <= count <= tubes.size, drops.size == tubes.size, rules.is_common_unit(unit, tubes)
-  require every at, tube in tubes { rules.can_drop(tube, drops[at]) }
+  require every at, tube in tubes { drops[at] <= cost.most_coins(goal, tube) }
 
   spec amount = units_paid(tubes, drops, count, unit)
   claim amount >= 0 and amount * unit == rules.paid(tubes, drops, 0, count)
@@ -109,7 +109,7 @@ pub proof fn misses_nothing(goal: Goal, tubes: [Tube], drops: [u16], count: Int,
     misses_nothing(goal, tubes, drops, at, unit)
     prove rules.score(goal, tubes, drops, 0, count)
       == adding(goal, rules.score(goal, tubes, drops, 0, at), tube, drops[at])
-    tries_each_share(goal, tubes[..at], tube, drops[at], tube.available(), unit, amount)
+    tries_each_share(goal, tubes[..at], tube, drops[at], cost.most_coins(goal, tube), unit, amount)
   }
 }
 

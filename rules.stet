@@ -51,10 +51,16 @@ spec fn is_as_gentle_on(tube: Tube, coins: Int, other: Int) -> Bool {
 // Whether `drops` has more than 4.5 times as many coins as `other`.
 pub spec fn is_fistful(drops: [u16], other: [u16]) -> Bool { 2 * drops.sum() > 9 * other.sum() }
 
-// Whether `drops` is an exact payout, and as good as any other.
+// Whether `drops` is an exact payout that a search for this goal may pick.
+pub spec fn is_candidate(goal: Goal, owed: Int, tubes: [Tube], drops: [u16]) -> Bool {
+  is_exact_payout(owed, tubes, drops)
+    and (goal != :fewest_coins_above_reserves or spares_reserves(tubes, drops))
+}
+
+// Whether `drops` is a candidate, and as good as any other.
 pub spec fn is_best(goal: Goal, owed: Int, tubes: [Tube], drops: [u16]) -> Bool {
-  is_exact_payout(owed, tubes, drops) and every other: List<u16> {
-    if is_exact_payout(owed, tubes, other) { is_as_good(goal, tubes, drops, other) }
+  is_candidate(goal, owed, tubes, drops) and every other: List<u16> {
+    if is_candidate(goal, owed, tubes, other) { is_as_good(goal, tubes, drops, other) }
   }
 }
 
@@ -149,8 +155,18 @@ pub proof fn points_follow_coins(goal: Goal, tubes: [Tube], drops: [u16], count:
 pub proof fn every_coin_counts(tubes: [Tube], drops: [u16], count: Int) {
   require drops.size == tubes.size, 0 <= count <= tubes.size
   claim score(:fewest_coins, tubes, drops, 0, count).counted_coins == drops[..count].sum()
+  claim score(:fewest_coins_above_reserves, tubes, drops, 0, count)
+    == score(:fewest_coins, tubes, drops, 0, count)
 
   if count > 0 { every_coin_counts(tubes, drops, count - 1) }
+}
+
+pub proof fn coins_are_at_most_paid(tubes: [Tube], drops: [u16], count: Int) {
+  require drops.size == tubes.size, 0 <= count <= tubes.size
+  require every at, tube in tubes { can_drop(tube, drops[at]) }
+  claim drops[..count].sum() <= paid(tubes, drops, 0, count)
+
+  if count > 0 { coins_are_at_most_paid(tubes, drops, count - 1) }
 }
 
 pub proof fn gentler_scores_less(tubes: [Tube], gentle: [u16], other: [u16], count: Int) {

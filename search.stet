@@ -26,7 +26,7 @@ pub spec fn lowest_score(goal: Goal, owed: u32, tubes: [Tube]) -> rules.Score? {
   if owed % unit == 0 { lowest.of(goal, tubes, unit, owed / unit) } else { none }
 }
 
-// Any goal would give the same answer.
+// Any goal that may use a reserve would give the same answer.
 pub spec fn is_payable(owed: u32, tubes: [Tube]) -> Bool {
   lowest_score(:fewest_reserve_coins, owed, tubes) is not none
 }
@@ -96,7 +96,9 @@ pub fn write_cheapest(
   claim result == drops.sum()
   claim rules.is_best(goal, owed, tubes, drops) by {
     prove every other: List<u16> {
-      if rules.is_exact_payout(owed, tubes, other) { rules.is_as_good(goal, tubes, drops, other) }
+      if rules.is_candidate(goal, owed, tubes, other) {
+        rules.is_as_good(goal, tubes, drops, other)
+      }
     } by {
       no_payout_is_cheaper(goal, owed, tubes, other)
     }
@@ -112,7 +114,7 @@ pub fn write_cheapest(
     invariant lowest.of(goal, tubes[..at], unit, left) is some(to_come)
       and lowest_score(goal, owed, tubes)
         == some(lowest.sum(to_come, rules.score(goal, tubes, drops, at, tubes.size)))
-    invariant every i in at..tubes.size { rules.can_drop(tubes[i], drops[i]) }
+    invariant every i in at..tubes.size { drops[i] <= cost.most_coins(goal, tubes[i]) }
     invariant left * unit + rules.paid(tubes, drops, at, tubes.size) == owed
 
     fill_costs(goal, tubes[..at], unit, edit row[..=left])

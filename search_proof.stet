@@ -3,7 +3,7 @@
 part of search
 
 pub proof fn no_payout_is_cheaper(goal: Goal, owed: u32, tubes: [Tube], drops: [u16]) {
-  require rules.is_exact_payout(owed, tubes, drops)
+  require rules.is_candidate(goal, owed, tubes, drops)
   claim lowest_score(goal, owed, tubes) is some(found)
     and rules.is_at_most(goal, found, rules.score(goal, tubes, drops, 0, tubes.size))
 
@@ -90,7 +90,7 @@ spec fn leads_to_cost(
   rest = amount - choice.coins * (tube.value / unit)
   of_rest = lowest.of(goal, others, unit, rest) else return false
   rest >= 0
-    and choice.coins <= tube.available()
+    and choice.coins <= cost.most_coins(goal, tube)
     and lowest.is_stored(choice.cost, lowest.adding(goal, of_rest, tube, choice.coins), amount)
 }
 
