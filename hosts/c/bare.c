@@ -5,11 +5,12 @@
 _Static_assert(sizeof(change_Cost) == 16, "README.md gives the size of a scratch entry");
 
 // A release defines these only for calls that always return. They leave out the header's wrappers,
-// which are inlined in `reset`, so test/bare.sh holds its frame to the rest of the 2 KB.
+// which are inlined in the callers below, so test/bare.sh holds their frames to the rest of the 2 KB.
 enum { LIBRARY_STACK = 2048 - CALLER_STACK };
 _Static_assert(change_stet_finishes_scratch_size < LIBRARY_STACK, "README.md promises under 2 KB");
 _Static_assert(change_stet_finishes_can_pay < LIBRARY_STACK, "README.md promises under 2 KB");
 _Static_assert(change_stet_finishes_plan < LIBRARY_STACK, "README.md promises under 2 KB");
+_Static_assert(change_stet_finishes_plan_with_limit < LIBRARY_STACK, "README.md promises under 2 KB");
 
 // change_what_to_take has seven arguments to pass and six buffers to keep apart, so its caller gets
 // a larger share of the same 2 KB.
@@ -25,6 +26,7 @@ void *memset(void *to, int byte, size_t size) {
 
 // These are public, so that the compiler can't work out the calls and drop parts of them.
 uint32_t owed;
+uint16_t limit;
 change_TubeSlice tubes;
 change_MutableCostSlice scratch;
 change_MutableU16Slice drops;
@@ -37,6 +39,11 @@ bool reset(void) {
   return change_scratch_size(owed, tubes) <= (int64_t)scratch.size
       && change_can_pay(owed, tubes, scratch).ok
       && change_plan(owed, tubes, scratch, drops).kind == change_NothingOrProblem_ok;
+}
+
+// Pays with a handful limit.
+bool pay_with_limit(void) {
+  return change_plan_with_limit(owed, tubes, limit, scratch, drops).kind == change_NothingOrProblem_ok;
 }
 
 #ifndef ONLY_PAYS
