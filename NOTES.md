@@ -35,7 +35,8 @@
     price and buy nothing with exact change. A call that fails refuses everything, and assures nothing.
 11. **Within my limit.** A plan that's already within my handful limit doesn't change.
 12. **Never more coins.** A limit never gives me more coins than I'd get without it.
-13. **No lost sale.** A limit never costs me a sale or a refund.
+13. **No lost sale.** A limit never costs me a sale or a refund that the tubes could pay without it.
+    It can change what's left in them for later customers.
 
 ## Other rules
 - A reserve never blocks a sale: change counts as possible even if it needs reserve coins.

@@ -36,6 +36,7 @@ dist/vend   # 0 nickels, 3 dimes, 0 quarters
 |-|-|
 | `change_can_pay(owed, tubes, scratch)` | Says before a sale whether exact change is possible. The answer is in `.ok`. If `scratch` is too small, `.kind` is `change_BoolOrProblem_failed`, and `.ok` is false. |
 | `change_plan(owed, tubes, scratch, drops)` | Fills in how many coins to drop from each tube. It fails with `no_exact_change`, `scratch_too_small` or `wrong_drops_size`. |
+| `change_plan_with_limit(owed, tubes, limit, scratch, drops)` | The same, but looks for a smaller handful if the plan has more than `limit` coins. 0 is no limit. It needs the same scratch, and fails in the same ways. |
 | `change_scratch_size(owed, tubes)` | Says how many 16-byte entries `scratch` needs: `owed / unit + 1`, where `unit` is the greatest common divisor of the coins' values. Ask once, for the most change that you give, with every kind of coin that may be fitted. |
 | `change_what_to_take(credit, tubes, prices, kinds, scratch, takes, assured)` | Fills in whether to take each kind of money, and whether change is assured for each price. It fails with `wrong_answers_size`, `wrong_kind_value`, `wrong_kind_tube` or `scratch_too_small`, and then every answer is false. |
 | `change_intake_scratch_size(prices, kinds, tubes)` | Says how many entries `scratch` needs for that call, and for paying any change or refund that follows. Ask once, with every kind and tube that may be fitted. |
@@ -107,9 +108,32 @@ from sixteen tubes of 255 under 0.2 s. The time grows with the amount, with the 
 with the square of the number of tubes: $500 from four tubes of 65,535, pennies included, takes 5 s.
 A plan that uses a reserve and comes near a fistful takes about twice as long, as it searches again.
 
+## For operators: smaller handfuls
+To spare a low tube, the machine sometimes pays a heap of small coins. The handful limit says how many
+coins is too many, from 1 to 65,535. In the sample machine it's `handful_limit`, which covers both
+change and the coin return. It starts at 0, which is off.
+
+- **A payout that's within your limit doesn't change.**
+- **One that's over it gives way to the fewest coins,** even if that empties a low tube. With 40 dimes
+  and 4 quarters, $1 is ten dimes, but with a limit of 9 it's four quarters. Of equally small payouts,
+  the one with the fewest points wins. If none is smaller, nothing changes.
+- **Your reserves come first.** If any payout can leave them all alone, the machine pays the smallest
+  that does. So if those quarters are all in reserve, it's still ten dimes, and you'd have to lower the
+  reserve. If some reserve has to be used anyway, the smallest payout may take more reserve coins.
+- **It isn't a cap.** A payout that's still over the limit is paid all the same, so the limit has no
+  say in whether a sale or a refund goes ahead, or in which money is taken.
+- **It's for one plan.** After a jam, the remainder has the whole limit again.
+
+Spending low tubes changes what's left for later customers. In the simulation above, a limit of 12 cut
+the payouts of more than 12 coins from 1,031 to 727, but emptied a tube 54 times in place of 43, and
+lost 45 sales in place of 43. With no dollar coins it hardly helped (3,439 to 3,436), since change for
+a $5 note is then many coins however it's paid.
+
+A plan that's over the limit searches again, which can double or triple its time.
+
 ## What's proved
-These hold for any amount and any tubes, when `scratch` is at least the size above and `drops` has
-one entry for each tube:
+These hold of `change_plan` for any amount and any tubes, when `scratch` is at least the size above
+and `drops` has one entry for each tube:
 - A plan adds up to exactly what's owed. It takes no more coins than a tube holds, and none from a
   jammed tube.
 - If any combination of the coins works, there's a plan.
@@ -123,6 +147,15 @@ one entry for each tube:
 
 With other sizes the call fails and says which was wrong, and a plan that fails leaves `drops` all
 zeros. Every call returns, without a panic or an allocation.
+
+For `change_plan_with_limit`, with any limit:
+- It fails exactly when `change_plan` does, for the same cause, and leaves `drops` all zeros. Otherwise
+  it pays exactly, from coins that are there, and leaves every reserve alone if any payout could.
+- With a limit of 0, or one that `change_plan`'s plan is within, it gives that very plan. It only ever
+  gives another if that has fewer coins.
+- If that plan is over the limit, no payout has fewer coins than the one it gives, except by using a
+  reserve where it uses none. If it changed the plan, the same goes for a payout with as few coins and
+  fewer points.
 
 `change_scratch_size` gives exactly its formula. What it gives for one amount is enough for any
 smaller one, however the counts, reserves and jams change, and if tubes are taken out. A new kind of
@@ -145,11 +178,13 @@ generated C. They don't limit a call's time. C has to pass true sizes, and the l
 the counts are wrong. Buffers that overlap are checked for on every call, which then traps.
 
 **Only tested:**
-- Which of two equally good payouts is picked, against a model that tries every payout. If the two
-  differ in size, that can also decide whether the exception applies.
+- Which of two equally good payouts is picked, with or without a limit, against a model that tries
+  every payout. If the two differ in size, that can also decide whether the exception or the limit
+  applies.
 - Whether the points are a good policy, by the simulation.
-- All of the C, including the sample machine's slots and coin return, the recovery from a jam, the
-  check for overlap, the first example, and that `.ok` is false when `change_can_pay` fails.
+- All of the C, including the sample machine's slots, coin return and handful limit, the recovery from
+  a jam, the check for overlap, the first example, and that `.ok` is false when `change_can_pay`
+  fails.
 - That `change_what_to_take` answers for those sixty prices up to $5 in under 10 ms.
 - That a release links with nothing but `memset`, and that its stack bound and an optimized caller's
   frame come to under 2 KB ([test/bare.sh](test/bare.sh)). For Arm, only the archive's list of needs
