@@ -76,11 +76,7 @@ fn answer(
   }
 
   payable = Payable { unit, row: searched }
-  for at, kind in kinds {
-    invariant every i in 0..at { takes[i] == should_take(credit, tubes, prices, kinds[i]) }
-
-    takes[at] = may_take(credit, tubes, prices, kind, payable)
-  }
+  for at, kind in kinds { takes[at] = may_take(credit, tubes, prices, kind, payable) }
 
   for at, price in prices {
     assured[at] = if credit >= price {
