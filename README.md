@@ -132,50 +132,58 @@ a $5 note is then many coins however it's paid.
 A plan that's over the limit searches again, which can double or triple its time.
 
 ## What's proved
-These hold of `change_plan` for any amount and any tubes, when `scratch` is at least the size above
-and `drops` has one entry for each tube:
+**`change_plan`,** for any amount and tubes, given `change_scratch_size` entries of `scratch` or more,
+and one entry of `drops` for each tube:
 - A plan adds up to exactly what's owed. It takes no more coins than a tube holds, and none from a
   jammed tube.
 - If any combination of the coins works, there's a plan.
-- A plan leaves every reserve alone if any payout could. It then has at most 4.5 times as many coins
-  as the smallest such payout. Otherwise it has at most 4.5 times as many as the smallest of all.
-- A plan never leaves a tube less than ten above its reserve if a payout with at most one more coin
-  could take fewer from it. That payout may only take more from tubes that stay ten above theirs.
+- A plan leaves every reserve alone if any payout could.
+- A plan has at most 4.5 times the coins of the smallest payout. If it leaves every reserve alone,
+  it's only compared with payouts that do too.
+- A low tube is spared if well stocked tubes can stand in for it with at most one more coin in all.
+  A tube is low if the payout leaves it less than ten above its reserve, and otherwise well stocked.
 - A plan is a best payout by the rule under "How it chooses". It takes more reserve coins than it
   has to only by that rule's exception.
 - `change_can_pay` says yes exactly when `change_plan` would succeed.
 
-With other sizes the call fails and says which was wrong, and a plan that fails leaves `drops` all
-zeros. Every call returns, without a panic or an allocation.
+With other sizes the call fails and says which was wrong. A plan that fails leaves `drops` all zeros.
 
-For `change_plan_with_limit`, with any limit:
+**`change_plan_with_limit`,** for any limit:
 - It fails exactly when `change_plan` does, for the same cause, and leaves `drops` all zeros. Otherwise
   it pays exactly, from coins that are there, and leaves every reserve alone if any payout could.
-- With a limit of 0, or one that `change_plan`'s plan is within, it gives that very plan. It only ever
-  gives another if that has fewer coins.
-- If that plan is over the limit, no payout has fewer coins than the one it gives, except by using a
-  reserve where it uses none. If it changed the plan, the same goes for a payout with as few coins and
-  fewer points.
+- If the limit is 0, or `change_plan`'s plan is within it, it gives that very plan.
+- Otherwise it gives a payout with the fewest coins, even from low tubes. If any payout can leave every
+  reserve alone, it chooses only among those that do.
+- It changes the plan only for one with fewer coins. Of the smallest, it then takes one with the
+  fewest points.
 
-`change_scratch_size` gives exactly its formula. What it gives for one amount is enough for any
-smaller one, however the counts, reserves and jams change, and if tubes are taken out. A new kind of
-coin may need more.
-
-For `change_what_to_take`, with any credit, tubes, prices and kinds:
+**`change_what_to_take`,** for any credit, tubes, prices and kinds:
 - Each answer is exactly what "Taking money" says, so money is refused for no other reason.
-- If a piece is taken, the tubes then hold a payout of the whole credit. So `change_plan` finds one.
-- If a price was assured and is covered with the kinds then taken, stopping there, the tubes hold a
-  payout of its change, so long as they've lost no coins and none has jammed.
-- It fails exactly when there's room for the wrong number of answers, a kind is wrong, or `scratch`
-  is under the size above. It says which, and leaves every answer false. It always returns, without
-  a panic or an allocation.
-- `change_intake_scratch_size` is within the formula above. It's enough at every credit that taking
-  pieces as told can lead to, and for paying any part of that credit. That holds however the counts,
-  reserves, jams and routes change, and if tubes or kinds are taken out. Other prices may need more.
+- If a piece is taken, and drops where its kind said, `change_plan` can pay back the whole credit.
+- If a price was assured, and the customer covers it with the kinds then taken and stops there,
+  `change_plan` can pay the change. The tubes mustn't have lost any coins meanwhile. It doesn't
+  promise that each of those pieces will still be taken when its turn comes.
+- It fails only if there's room for the wrong number of answers, a kind is wrong, or `scratch` is
+  shorter than `change_intake_scratch_size` or than `change_scratch_size` of the credit. Then it always
+  fails, says which, and leaves every answer false.
 
-**Where the proofs stop.** They're about one call of the Stet code, and trust the compiler and its
-generated C. They don't limit a call's time. C has to pass true sizes, and the library can't know if
-the counts are wrong. Buffers that overlap are checked for on every call, which then traps.
+**Scratch can be sized once:**
+- `change_scratch_size` gives exactly `owed / unit + 1`, which is enough for any smaller amount too.
+- `change_intake_scratch_size` is within the formula under "Taking money". It's enough at every credit
+  that taking pieces as told can lead to, and for paying any part of that credit.
+- Both stay enough however the counts, reserves, jams and routes change, and if tubes or kinds are
+  taken out. A new kind of coin or note, or other prices, may need more.
+
+**Every call returns,** without a panic or an allocation.
+
+**Where the proofs stop.**
+- They're about the tubes that a call is given, and don't cover a jam that comes later. That can leave
+  a customer short, even of a refund or of assured change. And since a limit may pick other tubes, a jam
+  can then leave someone short, or with more coins, who wouldn't have been without the limit.
+- They're about the Stet code, and trust the compiler and its generated C. They don't limit a call's
+  time.
+- C has to pass true sizes, and the library can't know if the counts are wrong. Every call checks that
+  the buffers it writes overlap no others, and traps if they do.
 
 **Only tested:**
 - Which of two equally good payouts is picked, with or without a limit, against a model that tries
