@@ -48,3 +48,49 @@ All of it called a freestanding release from C, on x86. Arm wasn't run.
 - The largest inputs that README.md names, which took seconds at worst. The order of the tubes matters:
   €99.99 from sixteen tubes of 255 took 0.15 to 0.3 s with the smallest coins first, and 0.3 to 0.5 s
   with the largest first, where README.md says under 0.2 s.
+
+## 2027-01-06, second review, of 9392daa
+**No bug found.** The code is the same as in the review above, whose five items are still open.
+
+### For the owner to decide
+These were seen at the sample machine, and the worst is first. Each follows from a ticket, or from a
+gap that README.md names. Amounts are in cents, and there are no dollar coins.
+
+1. **One jam can shut the sample machine until someone comes.** This goes beyond item 2 above, since
+   no later customer can use it at all. It has 10 nickels, 10 dimes, 40 quarters, no reserves and a
+   price of 125, and its first quarter will jam. I insert a $5 note and buy. I get the item and none of
+   my 375, which stays as credit. From then on every slot is shut, nothing can be bought, and the coin
+   return pays nothing. With the credit cleared, it takes all but the $5 note again.
+   - customers.c never meets this, as it clears the credit before each customer. machine.h has no call
+     for that, and README.md doesn't say that it's needed.
+   - I ran that simulation's loading, prices and jams without clearing the credit. Of 2,000 rounds of
+     150 customers, 211 ended shut like this, and each would have opened with the credit cleared.
+     Without jams, none did.
+   - An unpayable remainder is left to the firmware. Should the sample show how to write one off?
+2. **The coin return lets anyone empty the tubes, reserves included, without buying.** It has 40 each
+   of nickels, dimes and quarters, reserves of 4, and prices of 125 and 135. I insert a $1 note and
+   press the coin return, sixteen times. Every tube is then empty, and no note is taken any more. Three
+   $5 notes leave 7, 4 and 1. No money is lost, and the ticket says that reserves never alter what's
+   taken. But operators aren't told that the machine will change notes down to its last coin.
+3. **"Exact change only" can refuse exact money.** With empty tubes and one price, of 100, the light is
+   on and a $1 note is refused. The ticket asks for that, since the note couldn't be paid back.
+
+### What was tried
+All of it used a freestanding release, and aimed at what the first review doesn't list.
+- **Long lists, on each kind of x86 processor.** Long lists of prices or kinds reach vector code, which
+  has a baseline, an AVX2 and an AVX-512 version. Each got 50,000 random plans and as many calls of
+  `what_to_take`, with up to 40 tubes, 600 prices and 300 kinds, against new models. The highest price,
+  and a lone kind that could be taken, were put at random positions. About 2,800 plans met the fistful
+  exception, and 20,000 were changed by a limit. Every answer matched, tie order included.
+- **The edges of buffers.** In those runs each buffer began or ended at a page that can't be read,
+  empty lists were often null, and padding and a cash box's tube number held junk. Nothing faulted.
+- **Older firmware's answers.** Those same inputs gave the same plans as 759f167 (before taking money)
+  and 002109d (before the limit), and the same slots and lights as 002109d, as the tickets ask.
+- **The Arm release,** in an interpreter that I wrote for it, since there's no Arm processor here. On
+  775 smaller cases of each sort, all six calls matched the models, touched nothing outside their
+  buffers, and used at most 512 bytes of stack. Its startup code and the header's wrappers weren't run.
+- **Other ways to build** README.md's example: C99 to C2x, C++, short enums, LTO, static linking and
+  sanitizers all gave the right answer. Packed structs are refused at compile time.
+- **Times.** The slowest of 3,000 random machines of the ticket's size answered `what_to_take` in
+  1.4 ms, of the 10 allowed. A limit took up to three times as long, as README.md says. Fitting a penny
+  tube, even an empty one, took $19.95 from four tubes of 80 from 0.3 ms to 3 ms.
