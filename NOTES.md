@@ -1,13 +1,7 @@
 # Notes
 
 ## Open questions
-- **May a handful limit dip into a reserve that could be left alone?** Read by itself, "pay with the
-  fewest coins" would. But SPEC.md and rule 4 forbid that, and the ticket only gives up sparing a tube
-  that's running low. So the reserve wins: with 40 dimes, and 4 quarters that are all in reserve, $1 is
-  ten dimes at any limit.
-- **Should reserve coins settle a tie between two smallest payouts?** "Settle a tie as today" is read
-  as the order of the tubes. So if some reserve has to be used anyway, a limit can take a reserve coin
-  from one tube while a later tube, which is nearly out too, has that coin to spare.
+None.
 
 ## Rules that must always hold
 1. **Exact.** I get exactly the change that I'm owed, or I'm told that it can't be paid.
@@ -34,9 +28,11 @@
     the new credit wouldn't fit in an amount or couldn't be paid back, or it would reach the highest
     price and buy nothing with exact change. A call that fails refuses everything, and assures nothing.
 11. **Within my limit.** A plan that's already within my handful limit doesn't change.
-12. **Never more coins.** A limit never gives me more coins than I'd get without it.
+12. **Never more coins.** A limit never gives me more coins than I'd get without it. That holds for
+    each plan, and for a whole payout only if nothing jams.
 13. **No lost sale.** A limit never costs me a sale or a refund that the tubes could pay without it.
-    It can change what's left in them for later customers.
+    That holds for each plan, and for a whole payout only if nothing jams. A limit can change what's
+    left in the tubes for later customers.
 
 ## Other rules
 - A reserve never blocks a sale: change counts as possible even if it needs reserve coins.
