@@ -14,6 +14,9 @@ build demo
 dist/demo > dist/demo.out
 diff hosts/c/demo.expected dist/demo.out
 
+build jams
+dist/jams
+
 build trading
 dist/trading > dist/trading.out || { cat dist/trading.out; exit 1; }
 diff hosts/c/trading.expected dist/trading.out  # README.md quotes these figures.
