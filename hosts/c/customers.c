@@ -18,6 +18,7 @@ static Machine restocked(Setup setup) {
     machine.tubes[i] = (change_Tube){.value = kind_values[i], .count = i == DOLLARS ? 0 : 40, .reserve = 4};
     if (setup == ASKS_FIRST_AND_JAMS) machine.jams_on_try[i] = random_below(400);
   }
+  machine_refresh(&machine);
   return machine;
 }
 
@@ -35,8 +36,6 @@ static int jam_count(const Machine *machine) {
 // A customer inserts pieces until the price is covered or one is refused. They then press their
 // item's button, and the coin return if that does nothing.
 static void serve(Machine *machine, Setup setup, Totals *totals) {
-  machine->credit = 0;  // The operator has settled with anyone who was stranded.
-  machine_refresh(machine);
   const Machine idle = *machine;
 
   uint32_t item = random_below(ITEM_COUNT), habit = random_below(20), inserted = 0;
@@ -61,7 +60,7 @@ static void serve(Machine *machine, Setup setup, Totals *totals) {
 
   uint32_t received = is_sold ? machine->prices[item] : 0;
   for (int i = 0; i < TUBE_COUNT; i++) received += payout.dropped[i] * kind_values[i];
-  CHECK(received + machine->credit == inserted);
+  CHECK(received + payout.unpaid == inserted && machine->credit == 0);
   if (received < inserted && setup != TAKES_EVERYTHING) CHECK(jam_count(machine) > jam_count(&idle));
 
   totals->sales += is_sold;

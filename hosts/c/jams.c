@@ -2,6 +2,7 @@
 #include <string.h>
 #include "check.h"
 #include "machine.h"
+#include "random.h"
 
 // A machine with one item at $1.25, an empty dollar tube, no reserves and no handful limit.
 static Machine stocked(uint16_t nickels, uint16_t dimes, uint16_t quarters) {
@@ -55,8 +56,69 @@ static void gives_unpaid_money_to_nobody_else(void) {
   CHECK(machine.credit == 0);
 }
 
+// A machine with any stock and settings, most of whose motors will soon jam.
+static Machine drawn_machine(void) {
+  Machine machine = {.item_count = 1 + random_below(3)};
+  for (size_t i = 0; i < machine.item_count; i++) machine.prices[i] = 5 * random_below(MAX_PRICE / 5 + 1);
+  machine.handful_limit = random_below(2) ? random_below(15) : 0;
+  for (int i = 0; i < TUBE_COUNT; i++) {
+    machine.tubes[i].value = random_below(10) ? kind_values[i] : 0;
+    machine.tubes[i].count = random_below(random_below(2) ? 8 : TUBE_CAPACITY + 1);
+    machine.tubes[i].reserve = random_below(8);
+    machine.jams_on_try[i] = random_below(20);
+  }
+  machine_refresh(&machine);
+  return machine;
+}
+
+static bool has_fresh_slots_and_lights(const Machine *machine) {
+  Machine fresh = *machine;
+  machine_refresh(&fresh);
+  return memcmp(fresh.takes, machine->takes, sizeof fresh.takes) == 0
+      && memcmp(fresh.is_assured, machine->is_assured, sizeof fresh.is_assured) == 0
+      && fresh.exact_change_only == machine->exact_change_only;
+}
+
+// Checks a payout of `owed`, which took the machine from `before` to `after`.
+static void check_payout(const Machine *before, const Machine *after, uint32_t owed, Payout payout) {
+  uint64_t paid = 0;
+  for (int i = 0; i < TUBE_COUNT; i++) {
+    change_Tube tube = after->tubes[i];
+    CHECK(payout.dropped[i] + tube.count == before->tubes[i].count);
+    paid += payout.dropped[i] * tube.value;
+  }
+  CHECK(paid + payout.unpaid == owed);
+}
+
+// Inserts money and presses buttons at random, and keeps its own account of the money.
+static void accounts_for_every_cent(Machine machine) {
+  uint32_t inserted = 0;  // Since the last payout.
+  for (int step = 0; step < 60; step++) {
+    const Machine before = machine;
+    uint32_t action = random_below(6), kind = random_below(KIND_COUNT);
+    size_t item = random_below(machine.item_count);
+    Payout payout = {0};
+    if (action < 4) {
+      if (machine_insert(&machine, kind)) inserted += kind_values[kind];
+    } else if (action == 4) {
+      payout = machine_return_coins(&machine);
+      check_payout(&before, &machine, inserted, payout);
+      inserted = 0;
+    } else if (machine_buy(&machine, item, &payout)) {
+      CHECK(inserted >= machine.prices[item]);
+      check_payout(&before, &machine, inserted - machine.prices[item], payout);
+      inserted = 0;
+    }
+
+    CHECK(machine.credit == inserted);
+    CHECK(has_fresh_slots_and_lights(&machine));
+  }
+}
+
 int main(void) {
   serves_the_next_customer_after_a_jam(0);
   serves_the_next_customer_after_a_jam(4);
   gives_unpaid_money_to_nobody_else();
+
+  for (int i = 0; i < 2000; i++) accounts_for_every_cent(drawn_machine());
 }
