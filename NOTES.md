@@ -33,6 +33,8 @@ None.
 13. **No lost sale.** A limit never costs me a sale or a refund that the tubes could pay without it.
     That holds for each plan, and for a whole payout only if nothing jams. A limit can change what's
     left in the tubes for later customers.
+14. **Every cent.** Every cent that I insert in the sample machine ends as my item, as coins in my
+    hand, or in the unpaid total. After my payout, none of it is left as credit.
 
 ## Other rules
 - A reserve never blocks a sale: change counts as possible even if it needs reserve coins.

@@ -74,7 +74,8 @@ needs `change_scratch_size(credit, tubes)` entries, if that's more.
 In [a simulation](hosts/c/customers.c) of 15,000 customers, with 40 each of nickels, dimes and
 quarters, taking everything left 46 with neither their item nor a refund. Asking first left none, and
 made 14,876 sales in place of 14,898. A jam during a payout can still leave someone short, which is
-for the firmware to settle. The sample machine keeps the remainder as credit.
+for the firmware to settle. The sample machine adds the remainder to its `unpaid_total`, and clears
+the credit.
 
 Sixty prices up to $5, eight kinds up to $20 and six tubes of 100 take about a millisecond or less on
 a desktop processor. Sixty prices up to €99.99, a €100 note and sixteen tubes of 255 take under 0.2 s.

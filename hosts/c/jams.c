@@ -53,7 +53,7 @@ static void gives_unpaid_money_to_nobody_else(void) {
   CHECK(!machine_buy(&machine, 0, &change));
   insert(&machine, DIMES, 2);
   CHECK(is_payout(machine_return_coins(&machine), 0, 0, 0, 20));
-  CHECK(machine.credit == 0);
+  CHECK(machine.credit == 0 && machine.unpaid_total == 145);
 }
 
 // A machine with any stock and settings, most of whose motors will soon jam.
@@ -111,6 +111,7 @@ static void accounts_for_every_cent(Machine machine) {
     }
 
     CHECK(machine.credit == inserted);
+    CHECK(machine.unpaid_total == before.unpaid_total + payout.unpaid);
     CHECK(has_fresh_slots_and_lights(&machine));
   }
 }

@@ -62,6 +62,7 @@ Payout machine_pay(Machine *machine, uint32_t owed) {
     }
     drop_coins(machine, drops, &payout);
   }
+  machine->unpaid_total += payout.unpaid;
   return payout;
 }
 
@@ -105,7 +106,7 @@ bool machine_insert(Machine *machine, int kind) {
 // Ends a customer's turn by paying what they're owed.
 static Payout settle(Machine *machine, uint32_t owed) {
   Payout payout = machine_pay(machine, owed);
-  machine->credit = payout.unpaid;
+  machine->credit = 0;
   machine_refresh(machine);
   return payout;
 }

@@ -21,6 +21,10 @@ typedef struct {
   size_t item_count;
   uint32_t credit;
 
+  // For the operator to read: all that payouts have left unpaid, in cents. It buys nothing, and is
+  // never paid to a later customer.
+  uint64_t unpaid_total;
+
   // The slots and lights, which machine_refresh sets.
   bool takes[KIND_COUNT];
   bool is_assured[MAX_ITEMS];
@@ -48,7 +52,7 @@ void machine_refresh(Machine *machine);
 bool machine_insert(Machine *machine, int kind);
 
 // Sells an item, if the credit covers it and its change can be paid. Otherwise it returns false,
-// and nothing changes. What a jam leaves unpaid stays as credit, here and in a coin return.
+// and nothing changes. A sale or a coin return ends with no credit, even if something went unpaid.
 bool machine_buy(Machine *machine, size_t item, Payout *change);
 
 // The coin return, which pays the whole credit back from the tubes.
@@ -59,7 +63,7 @@ bool machine_can_pay(const Machine *machine, uint32_t owed);
 
 // Drops `owed` cents in change, and keeps the stock counts up to date. It works around jams, and
 // leaves something unpaid only if the tubes that still work can't make that amount. After a jam,
-// the remainder has the whole handful limit again.
+// the remainder has the whole handful limit again. What goes unpaid is added to `unpaid_total`.
 // `owed` must be at most MAX_CHANGE.
 Payout machine_pay(Machine *machine, uint32_t owed);
 

@@ -76,6 +76,7 @@ static bool pay_by_library(Machine *machine, uint32_t owed, Payout *payout) {
     used_a_reserve |= is.count < was.count && is.count < is.reserve;
   }
   CHECK(paid + payout->unpaid == owed);
+  CHECK(machine->unpaid_total == before.unpaid_total + payout->unpaid);
   if (payout->unpaid > 0) CHECK(has_jammed && !payout_exists(machine, true, payout->unpaid));
   if (used_a_reserve && !has_jammed) CHECK(!payout_exists(&before, false, owed));
   return true;
