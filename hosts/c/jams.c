@@ -35,11 +35,15 @@ static void serves_the_next_customer_after_a_jam(uint16_t reserve) {
   for (int i = 0; i < TUBE_COUNT; i++) machine.tubes[i].reserve = reserve;
   machine.jams_on_try[QUARTERS] = 1;
   insert(&machine, FIVE_DOLLAR_NOTES, 1);
-  CHECK(buy(&machine).unpaid > 0);
+  CHECK(is_payout(buy(&machine), 10, 10, 0, 225));
+  CHECK(machine.credit == 0 && machine.unpaid_total == 225);
 
+  const bool takes[KIND_COUNT] = {[NICKELS] = true, [DIMES] = true, [DOLLARS] = true};
+  CHECK(memcmp(machine.takes, takes, sizeof takes) == 0);
   insert(&machine, DIMES, 12);
   insert(&machine, NICKELS, 1);
   CHECK(is_payout(buy(&machine), 0, 0, 0, 0));
+  CHECK(machine.unpaid_total == 225);
 }
 
 static void gives_unpaid_money_to_nobody_else(void) {
@@ -54,6 +58,47 @@ static void gives_unpaid_money_to_nobody_else(void) {
   insert(&machine, DIMES, 2);
   CHECK(is_payout(machine_return_coins(&machine), 0, 0, 0, 20));
   CHECK(machine.credit == 0 && machine.unpaid_total == 145);
+}
+
+static void returns_what_it_can_in_dimes(void) {
+  Machine unlimited = stocked(0, 40, 4);
+  unlimited.jams_on_try[QUARTERS] = 2;
+  insert(&unlimited, ONE_DOLLAR_NOTES, 1);
+  Machine limited = unlimited;
+  limited.handful_limit = 9;
+
+  CHECK(is_payout(machine_return_coins(&limited), 0, 7, 1, 5) && limited.unpaid_total == 5);
+  CHECK(is_payout(machine_return_coins(&unlimited), 0, 10, 0, 0) && unlimited.unpaid_total == 0);
+}
+
+static void pays_what_it_can_after_a_further_jam(void) {
+  Machine machine = stocked(10, 10, 40);
+  machine.jams_on_try[QUARTERS] = 1;
+  machine.jams_on_try[NICKELS] = 3;
+  insert(&machine, FIVE_DOLLAR_NOTES, 1);
+  CHECK(is_payout(buy(&machine), 2, 10, 0, 265));
+  CHECK(machine.credit == 0 && machine.unpaid_total == 265);
+}
+
+static void returns_what_it_can_if_a_tube_jammed_beforehand(void) {
+  Machine machine = stocked(1, 3, 4);
+  insert(&machine, ONE_DOLLAR_NOTES, 1);
+  machine.tubes[QUARTERS].is_jammed = true;
+  CHECK(is_payout(machine_return_coins(&machine), 1, 3, 0, 65));
+  CHECK(machine.credit == 0 && machine.unpaid_total == 65);
+}
+
+static void refuses_a_sale_without_exact_change(void) {
+  Machine machine = stocked(0, 0, 20);
+  machine.prices[0] = 135;
+  machine.prices[machine.item_count++] = 150;
+  machine_refresh(&machine);
+  insert(&machine, FIVE_DOLLAR_NOTES, 1);
+
+  Payout change;
+  CHECK(!machine_buy(&machine, 0, &change));
+  CHECK(machine.credit == 500 && machine.tubes[QUARTERS].count == 20);
+  CHECK(is_payout(machine_return_coins(&machine), 0, 0, 20, 0) && machine.unpaid_total == 0);
 }
 
 // A machine with any stock and settings, most of whose motors will soon jam.
@@ -120,6 +165,10 @@ int main(void) {
   serves_the_next_customer_after_a_jam(0);
   serves_the_next_customer_after_a_jam(4);
   gives_unpaid_money_to_nobody_else();
+  returns_what_it_can_in_dimes();
+  pays_what_it_can_after_a_further_jam();
+  returns_what_it_can_if_a_tube_jammed_beforehand();
+  refuses_a_sale_without_exact_change();
 
   for (int i = 0; i < 2000; i++) accounts_for_every_cent(drawn_machine());
 }
