@@ -124,6 +124,46 @@ static bool has_fresh_slots_and_lights(const Machine *machine) {
       && fresh.exact_change_only == machine->exact_change_only;
 }
 
+// Returns the most that the first `tube_count` tubes can pay of `owed`, by trying every payout. It's
+// written without the library.
+static uint32_t most_payable(const change_Tube *tubes, int tube_count, uint32_t owed) {
+  if (tube_count == 0) return 0;
+  change_Tube tube = tubes[tube_count - 1];
+  uint32_t most = 0, on_hand = tube.is_jammed || tube.value == 0 ? 0 : tube.count;
+  for (uint32_t coins = 0; coins <= on_hand && coins * tube.value <= owed; coins++) {
+    uint32_t share = coins * tube.value, paid = share + most_payable(tubes, tube_count - 1, owed - share);
+    if (paid > most) most = paid;
+  }
+  return most;
+}
+
+// Adds up the coins that the customer should get: the library's plan for the most that can be paid,
+// as far as its first jam, and then the same for everything that's still owed.
+static void add_coins_due(Machine machine, uint32_t owed, uint16_t due[TUBE_COUNT]) {
+  static change_Cost cells[MAX_CHANGE / 5 + 1];
+  uint16_t drops[TUBE_COUNT];
+  change_NothingOrProblem planned = change_plan_with_limit(
+      most_payable(machine.tubes, TUBE_COUNT, owed), (change_TubeSlice){machine.tubes, TUBE_COUNT},
+      machine.handful_limit, (change_MutableCostSlice){cells, MAX_CHANGE / 5 + 1},
+      (change_MutableU16Slice){drops, TUBE_COUNT});
+  CHECK(planned.kind == change_NothingOrProblem_ok);
+
+  for (int i = 0; i < TUBE_COUNT; i++) {
+    unsigned *tries = &machine.jams_on_try[i];
+    bool jams = *tries > 0 && *tries <= drops[i];
+    unsigned coins = jams ? *tries - 1 : drops[i];
+    due[i] += coins;
+    owed -= coins * machine.tubes[i].value;
+    machine.tubes[i].count -= coins;
+    if (*tries > 0) *tries -= coins;
+    if (jams) {
+      machine.tubes[i].is_jammed = true;
+      add_coins_due(machine, owed, due);
+      return;
+    }
+  }
+}
+
 // Checks a payout of `owed`, which took the machine from `before` to `after`.
 static void check_payout(const Machine *before, const Machine *after, uint32_t owed, Payout payout) {
   uint64_t paid = 0;
@@ -131,8 +171,15 @@ static void check_payout(const Machine *before, const Machine *after, uint32_t o
     change_Tube tube = after->tubes[i];
     CHECK(payout.dropped[i] + tube.count == before->tubes[i].count);
     paid += payout.dropped[i] * tube.value;
+
+    bool has_a_coin = tube.value > 0 && tube.count > 0 && !tube.is_jammed;
+    if (has_a_coin) CHECK(payout.unpaid < tube.value);
   }
   CHECK(paid + payout.unpaid == owed);
+
+  uint16_t due[TUBE_COUNT] = {0};
+  add_coins_due(*before, owed, due);
+  CHECK(memcmp(payout.dropped, due, sizeof due) == 0);
 }
 
 // Inserts money and presses buttons at random, and keeps its own account of the money.
@@ -161,6 +208,15 @@ static void accounts_for_every_cent(Machine machine) {
   }
 }
 
+// Pays any amount, whether or not the tubes can make it, and some of them may be jammed already.
+static void pays_all_that_it_can(Machine machine) {
+  for (int i = 0; i < TUBE_COUNT; i++) machine.tubes[i].is_jammed = random_below(4) == 0;
+  uint32_t owed = random_below(random_below(10) ? 200 : MAX_CHANGE + 1);
+  const Machine before = machine;
+  Payout payout = machine_pay(&machine, owed);
+  check_payout(&before, &machine, owed, payout);
+}
+
 int main(void) {
   serves_the_next_customer_after_a_jam(0);
   serves_the_next_customer_after_a_jam(4);
@@ -171,4 +227,5 @@ int main(void) {
   refuses_a_sale_without_exact_change();
 
   for (int i = 0; i < 2000; i++) accounts_for_every_cent(drawn_machine());
+  for (int i = 0; i < 20000; i++) pays_all_that_it_can(drawn_machine());
 }
