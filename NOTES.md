@@ -4,7 +4,8 @@
 None.
 
 ## Rules that must always hold
-1. **Exact.** I get exactly the change that I'm owed, or I'm told that it can't be paid.
+1. **Exact.** I get exactly the change that I'm owed, or I'm told that it can't be paid. The library
+   offers no near amount, and a sale is refused if its change can't be paid exactly at the outset.
 2. **Real coins.** A plan never asks a tube for more coins than it holds, or a jammed tube for any.
 3. **No missed payout.** If the coins on hand can make my change, I get it.
 4. **Reserves.** My reserves aren't touched if some payout could leave them all alone, whatever my
@@ -35,6 +36,8 @@ None.
     left in the tubes for later customers.
 14. **Every cent.** Every cent that I insert in the sample machine ends as my item, as coins in my
     hand, or in the unpaid total. After my payout, none of it is left as credit.
+15. **All that can be paid.** The sample machine never overpays me, and never leaves me short while a
+    working tube holds a coin that fits what I'm still owed.
 
 ## Other rules
 - A reserve never blocks a sale: change counts as possible even if it needs reserve coins.
@@ -50,8 +53,8 @@ None.
   allows, and of those the one with the fewest points. If none has fewer coins, the plan stands. Either
   is paid even if it's over the limit, and a limit of 0 is no limit.
 - The limit is for one plan. After a jam, the remainder has the whole limit again.
-- If a jam leaves a remainder that can't be paid exactly, the library offers no near amount. The
-  firmware settles it.
+- The unpaid total is 64-bit, and the sample machine never resets it. It also counts what goes unpaid
+  when firmware calls `machine_pay` directly.
 - A machine with every tube taken out refuses any change, and needs no extra scratch to say so.
 - Owing nothing succeeds whatever the stock, and drops nothing. It still needs one entry of scratch.
 - Amounts and values are 32-bit, in any one unit. Counts and reserves are 16-bit.

@@ -72,10 +72,8 @@ notes up to $20, in multiples of 5 cents. A credit that didn't come from taking 
 needs `change_scratch_size(credit, tubes)` entries, if that's more.
 
 In [a simulation](hosts/c/customers.c) of 15,000 customers, with 40 each of nickels, dimes and
-quarters, taking everything left 46 with neither their item nor a refund. Asking first left none, and
-made 14,876 sales in place of 14,898. A jam during a payout can still leave someone short, which is
-for the firmware to settle. The sample machine adds the remainder to its `unpaid_total`, and clears
-the credit.
+quarters, taking everything left 90 with neither their item nor a full refund. Asking first left none,
+and made 14,876 sales in place of 14,857. A jam can still leave someone short.
 
 Sixty prices up to $5, eight kinds up to $20 and six tubes of 100 take about a millisecond or less on
 a desktop processor. Sixty prices up to €99.99, a €100 note and sixteen tubes of 255 take under 0.2 s.
@@ -131,6 +129,17 @@ lost 45 sales in place of 43. With no dollar coins it hardly helped (3,439 to 3,
 a $5 note is then many coins however it's paid.
 
 A plan that's over the limit searches again, which can double or triple its time.
+
+## For operators: jams and unpaid money
+The library plans exact amounts only, and the sample machine refuses a sale whose change can't be paid
+exactly. But a jam can leave change or a coin return that can't be finished. Then the sample machine:
+
+- **Pays as much as its working tubes can** without overpaying, even from reserves. If 75 cents is owed
+  and only dimes are left, that's seven dimes. The amount is planned like any other, with the whole
+  handful limit. After a further jam, it's worked out again from everything that's still owed.
+- **Adds the rest to `unpaid_total`,** which starts at 0 and is there for you to read. The payout
+  reports it too, as `unpaid`. That money buys nothing, and is never paid to a later customer.
+- **Clears the credit,** and sets the slots and lights for the next customer.
 
 ## What's proved
 **`change_plan`,** for any amount and tubes, given `change_scratch_size` entries of `scratch` or more,
@@ -194,6 +203,8 @@ With other sizes the call fails and says which was wrong. A plan that fails leav
 - All of the C, including the sample machine's slots, coin return and handful limit, the recovery from
   a jam, the check for overlap, the first example, and that `.ok` is false when `change_can_pay`
   fails.
+- That the sample machine pays all that it can, and that every cent ends as an item, as coins or in the
+  unpaid total, by random customers and jams ([hosts/c/jams.c](hosts/c/jams.c)).
 - That `change_what_to_take` answers for those sixty prices up to $5 in under 10 ms.
 - That a release links with nothing but `memset`, and that its stack bound and an optimized caller's
   frame come to under 2 KB ([test/bare.sh](test/bare.sh)). For Arm, only the archive's list of needs

@@ -1,3 +1,3 @@
-Takes everything:    14898 sales (14715 assured),  56 coin returns,    0 turned away,  46 stranded
+Takes everything:    14857 sales (14672 assured),  53 coin returns,    0 turned away,  90 stranded
 Asks first:          14876 sales (14750 assured),  68 coin returns,   56 turned away,   0 stranded
-Asks first and jams:  9964 sales ( 9715 assured), 1019 coin returns, 3998 turned away,  32 stranded
+Asks first and jams:  9847 sales ( 9557 assured), 1005 coin returns, 4135 turned away,  25 stranded

@@ -47,21 +47,25 @@ static void drop_coins(Machine *machine, const uint16_t drops[TUBE_COUNT], Payou
   }
 }
 
+// Plans the largest amount up to `owed` that the working tubes can make, and returns false if no
+// coin fits. The library plans exact amounts only, so this asks for each in turn.
+static bool plan_most(const Machine *machine, uint32_t owed, uint16_t drops[TUBE_COUNT]) {
+  for (uint32_t amount = owed; amount > 0; amount--) {
+    change_NothingOrProblem planned = change_plan_with_limit(
+        amount, tubes_of(machine), machine->handful_limit, scratch,
+        (change_MutableU16Slice){drops, TUBE_COUNT});
+    if (planned.kind == change_NothingOrProblem_ok) return true;
+    assert(planned.failed == change_Problem_no_exact_change);  // Any other is a bug of ours.
+  }
+  return false;
+}
+
 Payout machine_pay(Machine *machine, uint32_t owed) {
   Payout payout = {.unpaid = owed};
 
-  // Each pass either pays in full or takes a tube out of use, so this ends.
-  while (payout.unpaid > 0) {
-    uint16_t drops[TUBE_COUNT];
-    change_NothingOrProblem planned = change_plan_with_limit(
-        payout.unpaid, tubes_of(machine), machine->handful_limit, scratch,
-        (change_MutableU16Slice){drops, TUBE_COUNT});
-    if (planned.kind == change_NothingOrProblem_failed) {
-      assert(planned.failed == change_Problem_no_exact_change);  // Any other is a bug of ours.
-      break;
-    }
-    drop_coins(machine, drops, &payout);
-  }
+  // Each pass either pays all that can be paid or takes a tube out of use, so this ends.
+  uint16_t drops[TUBE_COUNT];
+  while (plan_most(machine, payout.unpaid, drops)) drop_coins(machine, drops, &payout);
   machine->unpaid_total += payout.unpaid;
   return payout;
 }

@@ -61,9 +61,10 @@ Payout machine_return_coins(Machine *machine);
 // Returns whether to go ahead with a sale that would leave `owed` cents in change.
 bool machine_can_pay(const Machine *machine, uint32_t owed);
 
-// Drops `owed` cents in change, and keeps the stock counts up to date. It works around jams, and
-// leaves something unpaid only if the tubes that still work can't make that amount. After a jam,
-// the remainder has the whole handful limit again. What goes unpaid is added to `unpaid_total`.
+// Drops `owed` cents in change, and keeps the stock counts up to date. If the working tubes can't
+// make that, it pays the largest amount below it that they can, even from reserves. After each jam
+// it starts again from all that's still owed, with the whole handful limit. What goes unpaid is
+// added to `unpaid_total`.
 // `owed` must be at most MAX_CHANGE.
 Payout machine_pay(Machine *machine, uint32_t owed);
 

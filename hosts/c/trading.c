@@ -92,11 +92,12 @@ static int coins_in(const Payout *payout) {
 static bool pay_with_limit(Machine *machine, uint32_t owed, Payout *payout) {
   Machine unlimited = *machine;
   unlimited.handful_limit = 0;
-  Payout usual = machine_pay(&unlimited, owed);
+  Payout usual = {0};
+  bool is_usually_paid = pay_by_library(&unlimited, owed, &usual);
 
   machine->handful_limit = HANDFUL;
   bool is_paid = pay_by_library(machine, owed, payout);
-  CHECK(is_paid == (usual.unpaid == 0));
+  CHECK(is_paid == is_usually_paid);
   if (coins_in(&usual) <= HANDFUL || coins_in(payout) >= coins_in(&usual)) {
     CHECK(memcmp(payout->dropped, usual.dropped, sizeof usual.dropped) == 0);
   }
