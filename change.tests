@@ -293,6 +293,20 @@ test "once a reserve has to be used, a limit may take more of it" {
   expect limited(100, tubes, 12) == [0, 4]
 }
 
+test "a smaller handful takes a spare dime before a reserve dime, and only then goes by order" {
+  var tubes = reserved_tubes([(5, 20, 4), (10, 4, 4), (10, 5, 4), (100, 4, 4)])
+  expect limited(110, tubes, 2) == [0, 0, 1, 1]
+  expect limited(110, tubes, 0) == [2, 0, 0, 1]
+
+  tubes[2].count = 4
+  expect limited(110, tubes, 2) == [0, 1, 0, 1]
+}
+
+test "a smaller handful doesn't take a tube's last quarter when another has one to spare" {
+  tubes = reserved_tubes([(5, 5, 2), (10, 2, 2), (25, 1, 2), (25, 5, 2)])
+  expect limited(45, tubes, 3) == [0, 2, 0, 1]
+}
+
 // The model lists every exact payout, and judges them one coin at a time.
 
 fn exact_payouts(owed: Int, tubes: [Tube]) -> List<List<u16>> {
