@@ -117,6 +117,13 @@ export fn plan(owed: u32, tubes: [Tube], edit scratch: [Cost], edit drops: [u16]
     rules.no_reserve_coins(tubes, drops)
   }
 
+  // **Spare coins first.**
+  claim if succeeds {
+    every from in 0..tubes.size, twin in 0..tubes.size {
+      not rules.wastes_reserve(tubes, drops, from, twin)
+    }
+  }
+
   // **Scarce coins.** The only excuse for a fistful is that it leaves every reserve alone, and the
   // smaller payout wouldn't.
   claim every other: List<u16> {
@@ -241,6 +248,13 @@ export fn plan_with_limit(
   claim every other: List<u16> {
     if has_room and rules.is_exact_payout(owed, tubes, other) {
       succeeds and if rules.spares_reserves(tubes, other) { rules.spares_reserves(tubes, drops) }
+    }
+  }
+
+  // **Spare coins first.**
+  claim if succeeds {
+    every from in 0..tubes.size, twin in 0..tubes.size {
+      not rules.wastes_reserve(tubes, drops, from, twin)
     }
   }
 

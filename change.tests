@@ -364,7 +364,10 @@ fn model_limited(tubes: [Tube], payouts: [List<u16>], limit: u16) -> List<u16>? 
   sparing = payouts.filter(payout => model_cost(tubes, payout).0 == 0)
   allowed = if sparing.is_empty() { payouts } else { sparing[..] }
   smaller = allowed.filter(payout => model_handful(payout) < model_handful(usual))
-  smaller.min_by(payout => (model_handful(payout), model_cost(tubes, payout).1)) else usual
+  smaller.min_by(payout => {
+    (reserve_coins, points) = model_cost(tubes, payout)
+    (model_handful(payout), points, reserve_coins)
+  }) else usual
 }
 
 fn expect_a_best_payout(owed: u32, tubes: [Tube]) {
@@ -438,4 +441,15 @@ test "no reserve coin is paid while another tube has that coin to spare" (a: Tub
 
 test "a plan agrees with the model when it has to avoid a fistful" (a: Tube, b: Tube, owed: u8) {
   expect_a_best_payout(u32(owed) * 2, fistful_prone(a, b))
+}
+
+// Every coin from these tubes but the nickels scores the same, so many small handfuls tie. Some
+// hold different coins, as 10 and 30 against two 20s.
+test "a plan agrees with the model when all but one tube is nearly out" (counts: [u8; 4]) {
+  var tubes = reserved_tubes([(5, 30, 2), (100, 2, 2)])
+  for at, value in [u32(10), 10, 20, 30] {
+    tubes.push(Tube { value, count: counts[at] % 6, reserve: 2 })
+  }
+
+  for owed in u32(100)..=300 by 50 { expect_a_best_payout(owed + 10, tubes) }
 }

@@ -36,6 +36,18 @@ pub spec fn spares_reserves(tubes: [Tube], drops: [u16]) -> Bool {
   every at, tube in tubes { drops[at] == 0 or tube.count - drops[at] >= tube.reserve }
 }
 
+// Whether a payout takes a reserve coin from `tubes[from]`, and yet leaves a working tube of the
+// same coin, `tubes[twin]`, above its reserve.
+pub spec fn wastes_reserve(tubes: [Tube], drops: [u16], from: Int, twin: Int) -> Bool {
+  require drops.size == tubes.size, 0 <= from < tubes.size, 0 <= twin < tubes.size
+
+  drops[from] > 0
+    and tubes[from].count - drops[from] < tubes[from].reserve
+    and tubes[twin].value == tubes[from].value
+    and not tubes[twin].is_jammed
+    and tubes[twin].count - drops[twin] > tubes[twin].reserve
+}
+
 // Whether each of the first `count` tubes gives no more coins to `drops` than to `other`, or else
 // is still left ten above its reserve.
 pub spec fn is_as_gentle(tubes: [Tube], drops: [u16], other: [u16], count: Int) -> Bool {
