@@ -38,6 +38,8 @@ None.
     hand, or in the unpaid total. After my payout, none of it is left as credit.
 15. **All that can be paid.** The sample machine never overpays me, and never leaves me short while a
     working tube holds a coin that fits what I'm still owed.
+16. **Spare coins first.** No plan takes a reserve coin while leaving a working tube of the same coin
+    above its reserve.
 
 ## Other rules
 - A reserve never blocks a sale: change counts as possible even if it needs reserve coins.
@@ -50,8 +52,8 @@ None.
 - Of two equally good payouts, the one with fewer coins from the last tube wins, then from the tube
   before that, and so on. If just one of them is a fistful, that can decide whether a reserve is spared.
 - A plan that's over the handful limit gives way to the payout with the fewest coins that rule 4
-  allows, and of those the one with the fewest points. If none has fewer coins, the plan stands. Either
-  is paid even if it's over the limit, and a limit of 0 is no limit.
+  allows. Points settle a tie, then reserve coins, and only then the order of the tubes. If none has
+  fewer coins, the plan stands. Either is paid even if it's over the limit, and a limit of 0 is no limit.
 - The limit is for one plan. After a jam, the remainder has the whole limit again.
 - The unpaid total is 64-bit, and the sample machine never resets it. It also counts what goes unpaid
   when firmware calls `machine_pay` directly.

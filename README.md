@@ -115,7 +115,8 @@ change and the coin return. It starts at 0, which is off.
 - **A payout that's within your limit doesn't change.**
 - **One that's over it gives way to the fewest coins,** even if that empties a low tube. With 40 dimes
   and 4 quarters, $1 is ten dimes, but with a limit of 9 it's four quarters. Of equally small payouts,
-  the one with the fewest points wins. If none is smaller, nothing changes.
+  the one with the fewest points wins, and then the one with the fewest reserve coins. If none is
+  smaller, nothing changes.
 - **Your reserves come first.** If any payout can leave them all alone, the machine pays the smallest
   that does. So if those quarters are all in reserve, it's still ten dimes, and you'd have to lower the
   reserve. If some reserve has to be used anyway, the smallest payout may take more reserve coins.
@@ -148,6 +149,7 @@ and one entry of `drops` for each tube:
   jammed tube.
 - If any combination of the coins works, there's a plan.
 - A plan leaves every reserve alone if any payout could.
+- A plan never takes a reserve coin while leaving a working tube of the same coin above its reserve.
 - A plan has at most 4.5 times the coins of the smallest payout. If it leaves every reserve alone,
   it's only compared with payouts that do too.
 - A low tube is spared if well stocked tubes can stand in for it with at most one more coin in all.
@@ -165,7 +167,8 @@ With other sizes the call fails and says which was wrong. A plan that fails leav
 - Otherwise it gives a payout with the fewest coins, even from low tubes. If any payout can leave every
   reserve alone, it chooses only among those that do.
 - It changes the plan only for one with fewer coins. Of the smallest, it then takes one with the
-  fewest points.
+  fewest points, and of those one with the fewest reserve coins.
+- It never takes a reserve coin while leaving a working tube of the same coin above its reserve.
 
 **`change_what_to_take`,** for any credit, tubes, prices and kinds:
 - Each answer is exactly what "Taking money" says, so money is refused for no other reason.

@@ -118,11 +118,7 @@ export fn plan(owed: u32, tubes: [Tube], edit scratch: [Cost], edit drops: [u16]
   }
 
   // **Spare coins first.**
-  claim if succeeds {
-    every from in 0..tubes.size, twin in 0..tubes.size {
-      not rules.wastes_reserve(tubes, drops, from, twin)
-    }
-  }
+  claim if succeeds { rules.spends_spares_first(tubes, drops) }
 
   // **Scarce coins.** The only excuse for a fistful is that it leaves every reserve alone, and the
   // smaller payout wouldn't.
@@ -133,8 +129,8 @@ export fn plan(owed: u32, tubes: [Tube], edit scratch: [Cost], edit drops: [u16]
   } by {
     search.no_payout_is_cheaper(:fewest_coins, owed, tubes, other)
     rules.every_coin_counts(tubes, other, tubes.size)
-    rules.points_follow_coins(:fewest_points, tubes, other, tubes.size)
-    rules.points_follow_coins(:fewest_points, tubes, drops, tubes.size)
+    rules.points_follow_coins(tubes, other, tubes.size)
+    rules.points_follow_coins(tubes, drops, tubes.size)
   }
 
   // Whatever the points say, one more coin is never too much to spare a low tube, if that's at no
@@ -185,7 +181,7 @@ export fn plan(owed: u32, tubes: [Tube], edit scratch: [Cost], edit drops: [u16]
   coins = search.write_cheapest(:fewest_reserve_coins, owed, tubes, edit scratch, edit drops)
 
   // Leaving every reserve alone is worth any number of coins, but using less of one isn't.
-  if sparing.counted_coins == 0 { return }
+  if sparing.reserve_coins == 0 { return }
   proof rules.no_reserve_coins(tubes, drops)
 
   // This settles most handfuls without a second search.
@@ -193,7 +189,7 @@ export fn plan(owed: u32, tubes: [Tube], edit scratch: [Cost], edit drops: [u16]
 
   proof search.no_payout_is_cheaper(:fewest_coins, owed, tubes, drops)
   smallest = search.lowest_cost(:fewest_coins, owed, tubes, edit scratch)
-  if cost.is_fistful(coins, smallest.counted_coins) {
+  if cost.is_fistful(coins, smallest.coins) {
     proof search.smallest_is_payable(owed, tubes)
 
     // The plan that's being passed over shows that this search will find a payout too.
@@ -205,8 +201,8 @@ export fn plan(owed: u32, tubes: [Tube], edit scratch: [Cost], edit drops: [u16]
 // Plans as `plan` does, but tries harder for a small handful if that plan has more than `limit`
 // coins. A limit of 0 is no limit. It needs the same scratch, and fails for the same causes.
 //
-// A plan that's over the limit gives way to the payout with the fewest coins, and of those the one
-// with the fewest points, even if that empties a low tube. But it still leaves every reserve alone
+// A plan that's over the limit gives way to the payout with the fewest coins, even if that empties
+// a low tube. Points settle a tie, and then reserve coins. But it still leaves every reserve alone
 // if any payout can. If no such payout has fewer coins, the plan stands. So the result may still be
 // over the limit.
 export fn plan_with_limit(
@@ -252,14 +248,11 @@ export fn plan_with_limit(
   }
 
   // **Spare coins first.**
-  claim if succeeds {
-    every from in 0..tubes.size, twin in 0..tubes.size {
-      not rules.wastes_reserve(tubes, drops, from, twin)
-    }
-  }
+  claim if succeeds { rules.spends_spares_first(tubes, drops) }
 
   // Over the limit, the only excuse for passing over a smaller payout is to leave the reserves
-  // alone. If the plan changed, the same goes for a payout with as few coins and fewer points.
+  // alone. If the plan changed, the same goes for a payout with as few coins and fewer points, or
+  // with as few of both and fewer reserve coins.
   claim every other: List<u16> {
     if succeeds
         and 0 < limit < usual.sum()
@@ -295,7 +288,7 @@ export fn plan_with_limit(
 
   // `plan` uses a reserve only if every payout does. Otherwise the reserves outrank the limit.
   goal: Goal = if uses_a_reserve { :fewest_coins } else { :fewest_coins_above_reserves }
-  if search.lowest_cost(goal, owed, tubes, edit scratch).counted_coins < coins {
+  if search.lowest_cost(goal, owed, tubes, edit scratch).coins < coins {
     _ = search.write_cheapest(goal, owed, tubes, edit scratch, edit drops)
     proof rules.every_coin_counts(tubes, drops, tubes.size)
   }

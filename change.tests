@@ -10,7 +10,7 @@ fn reserved_tubes(stock: [(u32, u16, u16)]) -> List<Tube> {
 
 // Returns just enough scratch, full of leftovers that would mislead a search that trusted them.
 fn scratch_for(owed: u32, tubes: [Tube]) -> List<Cost> {
-  List.filled(scratch_size(owed, tubes), Cost { counted_coins: -7, points: -7 })
+  List.filled(scratch_size(owed, tubes), Cost { coins: 0, reserve_coins: 0, points: -7 })
 }
 
 fn planned(owed: u32, tubes: [Tube]) -> List<u16> {

@@ -15,8 +15,7 @@ const nearly_out_points = 9
 const low_margin = 10
 const nearly_out_margin = 3
 
-// What a search keeps as low as it can. Points settle a tie in either count of coins, and reserve
-// coins settle a tie in points.
+// What a search keeps as low as it can. `Cost.is_below` says what settles a tie.
 pub type Goal =
   | fewest_reserve_coins
   | fewest_coins
@@ -24,31 +23,42 @@ pub type Goal =
   | fewest_coins_above_reserves
   | fewest_points
 
-// What a payout costs the machine and its customer. Lower is better. The coins that are counted are
-// those out of reserves, or all of them in a search for the smallest payout.
-pub data Cost { counted_coins: Int, points: Int }
+// What a payout costs the machine and its customer. Lower is better. No payout has more coins than
+// its amount, so the counts fit in 32 bits, which keeps an entry of scratch to 16 bytes.
+pub data Cost { coins: u32, reserve_coins: u32, points: Int }
 
-pub const free = Cost { counted_coins: 0, points: 0 }
+pub const free = Cost { coins: 0, reserve_coins: 0, points: 0 }
 
 // Stands for an amount that can't be paid. Any real cost is lower.
-pub const unpayable = Cost { counted_coins: Int.max_value(), points: Int.max_value() }
+pub const unpayable = Cost {
+  coins: u32.max_value(),
+  reserve_coins: u32.max_value(),
+  points: Int.max_value(),
+}
 
 pub fn Cost.is_below(self, other: Cost, goal: Goal) -> Bool {
-  if goal == :fewest_points and @points != other.points { return @points < other.points }
-  if @counted_coins != other.counted_coins { return @counted_coins < other.counted_coins }
-  @points < other.points
+  if goal == :fewest_reserve_coins {
+    if @reserve_coins != other.reserve_coins { return @reserve_coins < other.reserve_coins }
+  } else if goal != :fewest_points {
+    if @coins != other.coins { return @coins < other.coins }
+  }
+
+  if @points != other.points { return @points < other.points }
+  @reserve_coins < other.reserve_coins
 }
 
 pub fn Cost.plus(self, other: Cost) -> Cost {
-  proved require @is_modest(), other.is_modest()
+  proved require @is_modest(), other.is_modest(), @coins + other.coins <= u32.max_value()
 
-  Cost { counted_coins: @counted_coins + other.counted_coins, points: @points + other.points }
+  Cost {
+    coins: @coins + other.coins,
+    reserve_coins: @reserve_coins + other.reserve_coins,
+    points: @points + other.points,
+  }
 }
 
-// Far above the cost of any payout, and far below an overflow.
-pub spec fn Cost.is_modest(self) -> Bool {
-  0 <= @counted_coins <= 1 << 40 and 0 <= @points <= 1 << 40
-}
+// True of the cost of any payout, whose points are far below an overflow.
+pub spec fn Cost.is_modest(self) -> Bool { @reserve_coins <= @coins and 0 <= @points <= 1 << 40 }
 
 // Returns the most coins that a search for this goal may take from a tube.
 pub fn most_coins(goal: Goal, tube: Tube) -> u16 {
@@ -56,8 +66,9 @@ pub fn most_coins(goal: Goal, tube: Tube) -> u16 {
 }
 
 // Returns the cost of dropping this many coins from a tube.
-pub fn of_dropping(goal: Goal, tube: Tube, coins: u16) -> Cost {
-  claim result.counted_coins == rules.counted_from(goal, tube, coins)
+pub fn of_dropping(tube: Tube, coins: u16) -> Cost {
+  claim result.coins == coins
+  claim result.reserve_coins == rules.reserve_coins_from(tube, coins)
   claim result.points == rules.points_from(tube, coins)
 
   reserve = Int(tube.reserve)
@@ -66,10 +77,8 @@ pub fn of_dropping(goal: Goal, tube: Tube, coins: u16) -> Cost {
   plentiful = Int(coins) - low - nearly_out
 
   Cost {
-    counted_coins: match goal {
-      :fewest_reserve_coins | :fewest_points => taken_below(tube, coins, reserve)
-      :fewest_coins | :fewest_coins_above_reserves => Int(coins)
-    },
+    coins,
+    reserve_coins: u32(taken_below(tube, coins, reserve)),
     points: plentiful * plentiful_points + low * low_points + nearly_out * nearly_out_points,
   }
 }

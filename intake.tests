@@ -17,7 +17,7 @@ fn stocked(nickels: u16, dimes: u16, quarters: u16, reserve: u16 = 0) -> List<Tu
 
 // Returns scratch that's full of leftovers, which would mislead a search that trusted them.
 fn used_scratch(size: Int) -> List<Cost> {
-  List.filled(size, Cost { counted_coins: -7, points: -7 })
+  List.filled(size, Cost { coins: 0, reserve_coins: 0, points: -7 })
 }
 
 // The values of the kinds that are taken, and the prices that are assured.

@@ -10,7 +10,7 @@ pub spec fn of(goal: Goal, tubes: [Tube], unit: Unit, amount: Int) -> Score? {
   decreases (2 * tubes.size, 0)
 
   if tubes.size == 0 {
-    return if amount == 0 { Score { counted_coins: 0, points: 0 } } else { none }
+    return if amount == 0 { Score { coins: 0, reserve_coins: 0, points: 0 } } else { none }
   }
 
   last = tubes[tubes.size - 1]
@@ -35,7 +35,7 @@ pub spec fn up_to(
   if rest < 0 { return with_fewer }
 
   of_rest = of(goal, others, unit, rest) else return with_fewer
-  with_most = adding(goal, of_rest, tube, most)
+  with_most = adding(of_rest, tube, most)
   if with_fewer is some(score) and is_at_most(goal, score, with_most) {
     with_fewer
   } else {
@@ -43,24 +43,30 @@ pub spec fn up_to(
   }
 }
 
-pub spec fn adding(goal: Goal, score: Score, tube: Tube, coins: Int) -> Score {
+pub spec fn adding(score: Score, tube: Tube, coins: Int) -> Score {
   Score {
-    counted_coins: score.counted_coins + rules.counted_from(goal, tube, coins),
+    coins: score.coins + coins,
+    reserve_coins: score.reserve_coins + rules.reserve_coins_from(tube, coins),
     points: score.points + rules.points_from(tube, coins),
   }
 }
 
 pub spec fn sum(a: Score, b: Score) -> Score {
-  Score { counted_coins: a.counted_coins + b.counted_coins, points: a.points + b.points }
+  Score {
+    coins: a.coins + b.coins,
+    reserve_coins: a.reserve_coins + b.reserve_coins,
+    points: a.points + b.points,
+  }
 }
 
 // Whether an entry of the search's row stands for this score. A payout has no more coins than
 // units, so its cost can't overflow or be mistaken for `unpayable`.
 pub spec fn is_stored(entry: Cost, lowest: Score?, amount: Int) -> Bool {
   score = lowest else return entry == unpayable
-  entry.counted_coins == score.counted_coins
+  entry.coins == score.coins
+    and entry.reserve_coins == score.reserve_coins
     and entry.points == score.points
-    and 0 <= score.counted_coins <= amount
+    and 0 <= score.reserve_coins <= score.coins <= amount
     and 0 <= score.points <= 9 * amount
 }
 
@@ -98,7 +104,7 @@ pub proof fn misses_nothing(goal: Goal, tubes: [Tube], drops: [u16], count: Int,
   spec amount = units_paid(tubes, drops, count, unit)
   claim amount >= 0 and amount * unit == rules.paid(tubes, drops, 0, count)
   claim of(goal, tubes[..count], unit, amount) is some(found)
-    and is_at_most(goal, found, rules.score(goal, tubes, drops, 0, count))
+    and is_at_most(goal, found, rules.score(tubes, drops, 0, count))
 
   if count > 0 {
     at = count - 1
@@ -107,8 +113,8 @@ pub proof fn misses_nothing(goal: Goal, tubes: [Tube], drops: [u16], count: Int,
     prove rules.paid(tubes, drops, 0, count)
       == rules.paid(tubes, drops, 0, at) + drops[at] * tube.value
     misses_nothing(goal, tubes, drops, at, unit)
-    prove rules.score(goal, tubes, drops, 0, count)
-      == adding(goal, rules.score(goal, tubes, drops, 0, at), tube, drops[at])
+    prove rules.score(tubes, drops, 0, count)
+      == adding(rules.score(tubes, drops, 0, at), tube, drops[at])
     tries_each_share(goal, tubes[..at], tube, drops[at], cost.most_coins(goal, tube), unit, amount)
   }
 }
@@ -125,7 +131,7 @@ proof fn tries_each_share(
   require 0 <= coins <= most, coins * (tube.value / unit) <= amount
   claim if of(goal, others, unit, amount - coins * (tube.value / unit)) is some(of_rest) {
     up_to(goal, others, tube, most, unit, amount) is some(found)
-      and is_at_most(goal, found, adding(goal, of_rest, tube, coins))
+      and is_at_most(goal, found, adding(of_rest, tube, coins))
   }
 
   if coins < most {

@@ -36,9 +36,18 @@ pub spec fn spares_reserves(tubes: [Tube], drops: [u16]) -> Bool {
   every at, tube in tubes { drops[at] == 0 or tube.count - drops[at] >= tube.reserve }
 }
 
+// Whether a payout takes no reserve coin that a working tube of the same coin had to spare.
+pub spec fn spends_spares_first(tubes: [Tube], drops: [u16]) -> Bool {
+  require drops.size == tubes.size
+
+  every from in 0..tubes.size, twin in 0..tubes.size {
+    not wastes_reserve(tubes, drops, from, twin)
+  }
+}
+
 // Whether a payout takes a reserve coin from `tubes[from]`, and yet leaves a working tube of the
 // same coin, `tubes[twin]`, above its reserve.
-pub spec fn wastes_reserve(tubes: [Tube], drops: [u16], from: Int, twin: Int) -> Bool {
+spec fn wastes_reserve(tubes: [Tube], drops: [u16], from: Int, twin: Int) -> Bool {
   require drops.size == tubes.size, 0 <= from < tubes.size, 0 <= twin < tubes.size
 
   drops[from] > 0
@@ -80,40 +89,31 @@ pub spec fn is_best(goal: Goal, owed: Int, tubes: [Tube], drops: [u16]) -> Bool 
 pub spec fn is_as_good(goal: Goal, tubes: [Tube], drops: [u16], other: [u16]) -> Bool {
   require drops.size == tubes.size, other.size == tubes.size
 
-  is_at_most(
-    goal,
-    score(goal, tubes, drops, 0, tubes.size),
-    score(goal, tubes, other, 0, tubes.size),
-  )
+  is_at_most(goal, score(tubes, drops, 0, tubes.size), score(tubes, other, 0, tubes.size))
 }
 
 // A Cost whose numbers have no limit.
-pub spec data Score { counted_coins: Int, points: Int }
+pub spec data Score { coins: Int, reserve_coins: Int, points: Int }
 
 pub spec fn is_at_most(goal: Goal, a: Score, b: Score) -> Bool {
-  if goal == :fewest_points {
-    a.points < b.points or (a.points == b.points and a.counted_coins <= b.counted_coins)
-  } else {
-    a.counted_coins < b.counted_coins
-      or (a.counted_coins == b.counted_coins and a.points <= b.points)
+  by_points = a.points < b.points or (a.points == b.points and a.reserve_coins <= b.reserve_coins)
+  match goal {
+    :fewest_points => by_points
+    :fewest_reserve_coins =>
+      a.reserve_coins < b.reserve_coins or (a.reserve_coins == b.reserve_coins and by_points)
+    :fewest_coins | :fewest_coins_above_reserves =>
+      a.coins < b.coins or (a.coins == b.coins and by_points)
   }
 }
 
 // The score of the coins that are dropped from the tubes in `from..to`.
-pub spec fn score(goal: Goal, tubes: [Tube], drops: [u16], from: Int, to: Int) -> Score {
+pub spec fn score(tubes: [Tube], drops: [u16], from: Int, to: Int) -> Score {
   require 0 <= from, to <= tubes.size, drops.size == tubes.size
 
   Score {
-    counted_coins: range_list(from, to).sum(at => counted_from(goal, tubes[at], drops[at])),
+    coins: range_list(from, to).sum(at => drops[at]),
+    reserve_coins: range_list(from, to).sum(at => reserve_coins_from(tubes[at], drops[at])),
     points: range_list(from, to).sum(at => points_from(tubes[at], drops[at])),
-  }
-}
-
-// How many of the coins that are dropped count against the goal.
-pub spec fn counted_from(goal: Goal, tube: Tube, coins: Int) -> Int {
-  match goal {
-    :fewest_reserve_coins | :fewest_points => reserve_coins_from(tube, coins)
-    :fewest_coins | :fewest_coins_above_reserves => coins
   }
 }
 
@@ -150,25 +150,21 @@ pub spec fn is_common_unit(unit: Unit, tubes: [Tube]) -> Bool {
 pub proof fn no_reserve_coins(tubes: [Tube], drops: [u16]) {
   require drops.size == tubes.size, every at, tube in tubes { can_drop(tube, drops[at]) }
 
-  spec reserve_coins = score(:fewest_reserve_coins, tubes, drops, 0, tubes.size).counted_coins
+  spec reserve_coins = score(tubes, drops, 0, tubes.size).reserve_coins
   claim reserve_coins >= 0
   claim spares_reserves(tubes, drops) == (reserve_coins == 0)
 }
 
-pub proof fn points_follow_coins(goal: Goal, tubes: [Tube], drops: [u16], count: Int) {
+pub proof fn points_follow_coins(tubes: [Tube], drops: [u16], count: Int) {
   require drops.size == tubes.size, 0 <= count <= tubes.size
-  claim 2 * drops[..count].sum()
-    <= score(goal, tubes, drops, 0, count).points
-    <= 9 * drops[..count].sum()
+  claim 2 * drops[..count].sum() <= score(tubes, drops, 0, count).points <= 9 * drops[..count].sum()
 
-  if count > 0 { points_follow_coins(goal, tubes, drops, count - 1) }
+  if count > 0 { points_follow_coins(tubes, drops, count - 1) }
 }
 
 pub proof fn every_coin_counts(tubes: [Tube], drops: [u16], count: Int) {
   require drops.size == tubes.size, 0 <= count <= tubes.size
-  claim score(:fewest_coins, tubes, drops, 0, count).counted_coins == drops[..count].sum()
-  claim score(:fewest_coins_above_reserves, tubes, drops, 0, count)
-    == score(:fewest_coins, tubes, drops, 0, count)
+  claim score(tubes, drops, 0, count).coins == drops[..count].sum()
 
   if count > 0 { every_coin_counts(tubes, drops, count - 1) }
 }
@@ -185,10 +181,10 @@ pub proof fn gentler_scores_less(tubes: [Tube], gentle: [u16], other: [u16], cou
   require gentle.size == tubes.size, other.size == tubes.size, 0 <= count <= tubes.size
   require is_as_gentle(tubes, gentle, other, count)
 
-  spec low = score(:fewest_reserve_coins, tubes, gentle, 0, count)
-  spec high = score(:fewest_reserve_coins, tubes, other, 0, count)
+  spec low = score(tubes, gentle, 0, count)
+  spec high = score(tubes, other, 0, count)
   spec saved = high.points - low.points + 2 * (gentle[..count].sum() - other[..count].sum())
-  claim low.counted_coins <= high.counted_coins
+  claim low.reserve_coins <= high.reserve_coins
   claim saved >= if is_as_gentle(tubes, other, gentle, count) { 0 } else { 3 }
 
   if count > 0 {
@@ -206,4 +202,66 @@ proof fn low_coins_score_more(tube: Tube, fewer: Int, coins: Int) {
   claim if is_as_gentle_on(tube, coins, fewer) { extra == 0 } else { extra >= 3 }
 
   if fewer < coins { low_coins_score_more(tube, fewer, coins - 1) }
+}
+
+pub proof fn best_spends_spares_first(goal: Goal, owed: Int, tubes: [Tube], drops: [u16]) {
+  require is_best(goal, owed, tubes, drops)
+  claim spends_spares_first(tubes, drops)
+
+  prove every from in 0..tubes.size, twin in 0..tubes.size {
+    if wastes_reserve(tubes, drops, from, twin) { false }
+  } by {
+    waste_is_not_best(goal, owed, tubes, drops, from, twin)
+  }
+}
+
+// Taking the coin from the twin instead saves a reserve coin, for as many coins and no more points.
+proof fn waste_is_not_best(
+  goal: Goal,
+  owed: Int,
+  tubes: [Tube],
+  drops: [u16],
+  from: Int,
+  twin: Int,
+) {
+  require is_candidate(goal, owed, tubes, drops), 0 <= from < tubes.size, 0 <= twin < tubes.size
+  require wastes_reserve(tubes, drops, from, twin)
+  claim not is_best(goal, owed, tubes, drops)
+
+  fewer = with_share(drops, from, drops[from] - 1)
+  moved = with_share(fewer, twin, drops[twin] + 1)
+  one_share_differs(tubes, drops, fewer, from, tubes.size)
+  one_share_differs(tubes, fewer, moved, twin, tubes.size)
+  prove is_candidate(goal, owed, tubes, moved)
+  prove not is_as_good(goal, tubes, drops, moved)
+}
+
+spec fn with_share(drops: [u16], at: Int, coins: u16) -> List<u16> {
+  require 0 <= at < drops.size
+
+  var changed = copy drops
+  changed[at] = coins
+  changed
+}
+
+// If two payouts differ in just one tube's share, their totals differ by as much as those shares
+// do.
+proof fn one_share_differs(tubes: [Tube], a: [u16], b: [u16], at: Int, count: Int) {
+  require a.size == tubes.size, b.size == tubes.size, 0 <= at < tubes.size, 0 <= count <= tubes.size
+  require every i in 0..tubes.size { i == at or a[i] == b[i] }
+
+  spec tube = tubes[at]
+  spec of_a = score(tubes, a, 0, count)
+  spec of_b = score(tubes, b, 0, count)
+  claim if at < count {
+    paid(tubes, a, 0, count) - a[at] * tube.value == paid(tubes, b, 0, count) - b[at] * tube.value
+      and of_a.coins - a[at] == of_b.coins - b[at]
+      and of_a.points - points_from(tube, a[at]) == of_b.points - points_from(tube, b[at])
+      and of_a.reserve_coins - reserve_coins_from(tube, a[at])
+        == of_b.reserve_coins - reserve_coins_from(tube, b[at])
+  } else {
+    paid(tubes, a, 0, count) == paid(tubes, b, 0, count) and of_a == of_b
+  }
+
+  if count > 0 { one_share_differs(tubes, a, b, at, count - 1) }
 }

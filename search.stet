@@ -104,7 +104,10 @@ pub fn write_cheapest(
     }
   }
 
-  claim lowest_score(goal, owed, tubes) == some(rules.score(goal, tubes, drops, 0, tubes.size))
+  claim lowest_score(goal, owed, tubes) == some(rules.score(tubes, drops, 0, tubes.size))
+  claim rules.spends_spares_first(tubes, drops) by {
+    rules.best_spends_spares_first(goal, owed, tubes, drops)
+  }
 
   // Each tube's share depends on what the tubes before it can pay, so that row is worked out again.
   unit = common_unit(tubes)
@@ -113,7 +116,7 @@ pub fn write_cheapest(
     invariant coins == drops[at..].sum() and 0 <= coins <= owed / unit - left
     invariant lowest.of(goal, tubes[..at], unit, left) is some(to_come)
       and lowest_score(goal, owed, tubes)
-        == some(lowest.sum(to_come, rules.score(goal, tubes, drops, at, tubes.size)))
+        == some(lowest.sum(to_come, rules.score(tubes, drops, at, tubes.size)))
     invariant every i in at..tubes.size { drops[i] <= cost.most_coins(goal, tubes[i]) }
     invariant left * unit + rules.paid(tubes, drops, at, tubes.size) == owed
 
@@ -122,7 +125,7 @@ pub fn write_cheapest(
     drops[at] = choose(goal, tubes, at, unit, row, left).coins
     left -= Int(drops[at]) * (tube.value / unit)
     coins += drops[at]
-    proof one_more_tube(goal, tubes, before, drops, at)
+    proof one_more_tube(tubes, before, drops, at)
   }
 
   coins
@@ -216,9 +219,11 @@ fn choose(goal: Goal, tubes: [Tube], at: Size, unit: Unit, others: [Cost], amoun
 
     coins += 1
     rest -= worth
-    if others[rest] == unpayable { continue }
 
-    total = others[rest].plus(cost.of_dropping(goal, tube, coins))
+    // The points are enough to tell, and comparing the whole cost slows a search by a fifth.
+    if others[rest].points == unpayable.points { continue }
+
+    total = others[rest].plus(cost.of_dropping(tube, coins))
     if total.is_below(best.cost, goal) { best = Choice { coins, cost: total } }
   }
 

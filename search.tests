@@ -1,11 +1,11 @@
-// Returns the cheapest payout for a goal, and how many of its coins count against that goal.
+// Returns the cheapest payout for a goal, and how many of its coins come out of reserves.
 fn searched(goal: Goal, owed: u32, tubes: [Tube]) -> (List<u16>, Int) {
   var row = List.filled(row_size(owed, tubes), free), drops = List.filled(tubes.size, u16(0))
   cheapest = lowest_cost(goal, owed, tubes, edit row)
   expect cheapest != unpayable
   coins = write_cheapest(goal, owed, tubes, edit row, edit drops)
-  expect coins == drops.sum()
-  (drops, cheapest.counted_coins)
+  expect coins == drops.sum() and coins == cheapest.coins
+  (drops, cheapest.reserve_coins)
 }
 
 test "the goal decides between sparing a reserve and dropping few coins" {
@@ -16,13 +16,13 @@ test "the goal decides between sparing a reserve and dropping few coins" {
 
 test "of the payouts with the fewest coins, one that spares a low tube wins" {
   tubes = [Tube { value: 25, count: 3 }, Tube { value: 25, count: 60 }]
-  expect searched(:fewest_coins, 50, tubes) == ([0, 2], 2)
+  expect searched(:fewest_coins, 50, tubes) == ([0, 2], 0)
 }
 
 test "the smallest payout above the reserves goes right down to them, and no further" {
   tubes = [Tube { value: 25, count: 7, reserve: 5 }, Tube { value: 10, count: 60, reserve: 5 }]
-  expect searched(:fewest_coins, 100, tubes) == ([4, 0], 4)
-  expect searched(:fewest_coins_above_reserves, 100, tubes) == ([2, 5], 7)
+  expect searched(:fewest_coins, 100, tubes) == ([4, 0], 2)
+  expect searched(:fewest_coins_above_reserves, 100, tubes) == ([2, 5], 0)
 }
 
 test "a tube that's jammed or under its reserve has nothing above it" {

@@ -5,7 +5,7 @@ part of search
 pub proof fn no_payout_is_cheaper(goal: Goal, owed: u32, tubes: [Tube], drops: [u16]) {
   require rules.is_candidate(goal, owed, tubes, drops)
   claim lowest_score(goal, owed, tubes) is some(found)
-    and rules.is_at_most(goal, found, rules.score(goal, tubes, drops, 0, tubes.size))
+    and rules.is_at_most(goal, found, rules.score(tubes, drops, 0, tubes.size))
 
   unit = common_unit(tubes)
   lowest.misses_nothing(goal, tubes, drops, tubes.size, unit)
@@ -30,7 +30,7 @@ pub proof fn payable_means_paid(owed: u32, tubes: [Tube]) {
 pub proof fn smallest_is_payable(owed: u32, tubes: [Tube]) {
   require lowest_score(:fewest_coins, owed, tubes) is not none
   claim lowest_score(:fewest_coins, owed, tubes) is some(found) and any drops: List<u16> {
-    rules.is_exact_payout(owed, tubes, drops) and drops.sum() == found.counted_coins
+    rules.is_exact_payout(owed, tubes, drops) and drops.sum() == found.coins
   }
 
   rules.every_coin_counts(tubes, cheapest_payout(:fewest_coins, owed, tubes), tubes.size)
@@ -45,22 +45,18 @@ spec fn cheapest_payout(goal: Goal, owed: u32, tubes: [Tube]) -> List<u16> {
 }
 
 // Filling in one more tube's share adds it to the totals for the tubes after it.
-proof fn one_more_tube(goal: Goal, tubes: [Tube], before: [u16], drops: [u16], at: Int) {
+proof fn one_more_tube(tubes: [Tube], before: [u16], drops: [u16], at: Int) {
   decreases tubes.size - at
   require 0 <= at < tubes.size, before.size == tubes.size, drops.size == tubes.size
   require every i in at + 1..tubes.size { drops[i] == before[i] }
   claim rules.paid(tubes, drops, at, tubes.size)
     == drops[at] * tubes[at].value + rules.paid(tubes, before, at + 1, tubes.size)
-  claim rules.score(goal, tubes, drops, at, tubes.size) == lowest.adding(
-    goal,
-    rules.score(goal, tubes, before, at + 1, tubes.size),
-    tubes[at],
-    drops[at],
-  )
+  claim rules.score(tubes, drops, at, tubes.size)
+    == lowest.adding(rules.score(tubes, before, at + 1, tubes.size), tubes[at], drops[at])
 
   if at + 1 < tubes.size {
-    one_more_tube(goal, tubes, before, drops, at + 1)
-    one_more_tube(goal, tubes, before, before, at + 1)
+    one_more_tube(tubes, before, drops, at + 1)
+    one_more_tube(tubes, before, before, at + 1)
   }
 }
 
@@ -91,7 +87,7 @@ spec fn leads_to_cost(
   of_rest = lowest.of(goal, others, unit, rest) else return false
   rest >= 0
     and choice.coins <= cost.most_coins(goal, tube)
-    and lowest.is_stored(choice.cost, lowest.adding(goal, of_rest, tube, choice.coins), amount)
+    and lowest.is_stored(choice.cost, lowest.adding(of_rest, tube, choice.coins), amount)
 }
 
 spec fn is_lowest(goal: Goal, entry: Cost, tubes: [Tube], unit: Unit, amount: Int) -> Bool {
