@@ -187,7 +187,6 @@ export fn plan(owed: u32, tubes: [Tube], edit scratch: [Cost], edit drops: [u16]
   // This settles most handfuls without a second search.
   if not cost.is_fistful(coins, search.coins_at_least(owed, tubes)) { return }
 
-  proof search.no_payout_is_cheaper(:fewest_coins, owed, tubes, drops)
   smallest = search.lowest_cost(:fewest_coins, owed, tubes, edit scratch)
   if cost.is_fistful(coins, smallest.coins) {
     proof search.smallest_is_payable(owed, tubes)
@@ -268,7 +267,6 @@ export fn plan_with_limit(
     }
 
     rules.every_coin_counts(tubes, other, tubes.size)
-    rules.every_coin_counts(tubes, drops, tubes.size)
   }
 
   plan(owed, tubes, edit scratch, edit drops)

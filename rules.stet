@@ -232,8 +232,9 @@ proof fn waste_is_not_best(
   moved = with_share(fewer, twin, drops[twin] + 1)
   one_share_differs(tubes, drops, fewer, from, tubes.size)
   one_share_differs(tubes, fewer, moved, twin, tubes.size)
-  prove is_candidate(goal, owed, tubes, moved)
-  prove not is_as_good(goal, tubes, drops, moved)
+
+  // So `moved` is a candidate too, and a better one.
+  prove is_candidate(goal, owed, tubes, moved) and not is_as_good(goal, tubes, drops, moved)
 }
 
 spec fn with_share(drops: [u16], at: Int, coins: u16) -> List<u16> {
