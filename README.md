@@ -102,6 +102,11 @@ nickels, dimes and quarters, and no dollars, it lost 398 sales where the largest
 **For operators: reserves on large coins can cost sales.** To keep a quarter or a dollar in reserve,
 the machine pays out nickels and dimes, and later customers can't get change without those.
 
+**For operators: the coin return can empty the tubes, and reserves don't prevent it.** Refunds come
+first, and a note is paid back in coins, so anyone can change notes without buying. With 40 each of
+nickels, dimes and quarters, and reserves of 4, inserting a $1 note and pressing the coin return
+sixteen times leaves every tube empty.
+
 On a desktop processor, planning $19.95 from four tubes of 80 takes under a millisecond, and €99.99
 from sixteen tubes of 255 under 0.2 s. The time grows with the amount, with the coins in a tube, and
 with the square of the number of tubes: $500 from four tubes of 65,535, pennies included, takes 5 s.

@@ -80,7 +80,22 @@ static void trade(const char *title, Setup setup) {
          totals.sales, totals.assured_sales, totals.coin_returns, totals.turned_away, totals.stranded);
 }
 
+// README.md warns operators of this.
+static void refunds_come_before_reserves(void) {
+  Machine machine = restocked(ASKS_FIRST);
+  machine.prices[0] = 125;
+  machine.prices[1] = 135;
+  machine.item_count = 2;
+  machine_refresh(&machine);
+  for (int note = 0; note < 16; note++) {
+    CHECK(machine_insert(&machine, ONE_DOLLAR_NOTES));
+    CHECK(machine_return_coins(&machine).unpaid == 0);
+  }
+  for (int i = 0; i < TUBE_COUNT; i++) CHECK(machine.tubes[i].count == 0);
+}
+
 int main(void) {
+  refunds_come_before_reserves();
   trade("Takes everything:", TAKES_EVERYTHING);
   trade("Asks first:", ASKS_FIRST);
   trade("Asks first and jams:", ASKS_FIRST_AND_JAMS);
