@@ -75,8 +75,8 @@ In [a simulation](hosts/c/customers.c) of 15,000 customers, with 40 each of nick
 quarters, taking everything left 90 with neither their item nor a full refund. Asking first left none,
 and made 14,876 sales in place of 14,857. A jam can still leave someone short.
 
-Sixty prices up to $5, eight kinds up to $20 and six tubes of 100 take about a millisecond or less on
-a desktop processor. Sixty prices up to €99.99, a €100 note and sixteen tubes of 255 take under 0.2 s.
+Sixty prices up to $5, eight kinds up to $20 and six tubes of 100 take up to 1.5 ms. Sixty prices up
+to €99.99, a €100 note and sixteen tubes of 255 take up to 0.4 s, measured as plans are below.
 The time grows as a plan's does with the amount and the coins, and also with the number of prices.
 
 ## How it chooses
@@ -107,10 +107,17 @@ first, and a note is paid back in coins, so anyone can change notes without buyi
 nickels, dimes and quarters, and reserves of 4, inserting a $1 note and pressing the coin return
 sixteen times leaves every tube empty.
 
-On a desktop processor, planning $19.95 from four tubes of 80 takes under a millisecond, and €99.99
-from sixteen tubes of 255 under 0.2 s. The time grows with the amount, with the coins in a tube, and
-with the square of the number of tubes: $500 from four tubes of 65,535, pennies included, takes 5 s.
-A plan that uses a reserve and comes near a fistful takes about twice as long, as it searches again.
+**Times.** A plan's time grows with the amount, with the coins in a tube, and with the square of the
+number of tubes. Their order can change it sixfold, and rising order is among the fastest. A plan
+searches again if it uses a reserve and comes near a fistful, and once more if it's over the handful
+limit. Each time here is the slowest of several orders on an x86 Xeon, rounded up for noise.
+`sh slow/times.sh` measures them on your processor.
+
+| Plan | With reserves of 5 | With all coins over 5 cents in reserve | And a handful limit of 1 |
+|-|-|-|-|
+| $19.95 from four tubes of 80 | 1.5 ms | 1.5 ms | 2 ms |
+| €99.99 from sixteen tubes of 255 | 2 s | 4 s | 5 s |
+| $500 from four tubes of 65,535, pennies included | 15 s | 20 s | 25 s |
 
 ## For operators: smaller handfuls
 To spare a low tube, the machine sometimes pays a heap of small coins. The handful limit says how many
@@ -134,7 +141,7 @@ the payouts of more than 12 coins from 1,031 to 727, but emptied a tube 54 times
 lost 45 sales in place of 43. With no dollar coins it hardly helped (3,439 to 3,436), since change for
 a $5 note is then many coins however it's paid.
 
-A plan that's over the limit searches again, which can double or triple its time.
+A plan that's over the limit searches again, so it takes longer. See the times above.
 
 ## For operators: jams and unpaid money
 The library plans exact amounts only, and the sample machine refuses a sale whose change can't be paid
@@ -218,4 +225,5 @@ With other sizes the call fails and says which was wrong. A plan that fails leav
   frame come to under 2 KB ([test/bare.sh](test/bare.sh)). For Arm, only the archive's list of needs
   and its stack bound are checked, and nothing is linked or run.
 
-The other times above were measured by hand.
+The other times above are checked by [slow/times.sh](slow/times.sh), which takes minutes and is run by
+hand.

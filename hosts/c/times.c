@@ -104,19 +104,20 @@ int main(void) {
   const Stock euros = {16, 255, 6, {1, 1, 2, 2, 5, 5, 10, 10, 20, 20, 50, 50, 100, 100, 200, 200}};
   const Stock fullest = {4, UINT16_MAX, 2, {1, 5, 10, 25}};
 
-  measure("What to take up to $5, when idle", ask_in_dollars, 0, &six, 1);
-  measure("  With $4.95 of credit", ask_in_dollars, 495, &six, 1);
-  measure("What to take up to 99.99 euros, when idle", ask_in_euros, 0, &euros, 200);
-  measure("  With 99.98 of credit", ask_in_euros, 9998, &euros, 200);
+  measure("What to take up to $5, when idle", ask_in_dollars, 0, &six, 1.5);
+  measure("  With $4.95 of credit", ask_in_dollars, 495, &six, 1.5);
+  measure("  From 6 tubes of nickels", ask_in_dollars, 495, &(Stock){6, 100, 0, {5, 5, 5, 5, 5, 5}}, 1.5);
+  measure("What to take up to 99.99 euros, when idle", ask_in_euros, 0, &euros, 400);
+  measure("  With 99.98 of credit", ask_in_euros, 9998, &euros, 400);
 
-  measure("$19.95 from 4 tubes of 80", plan, 1995, &four, 1);
-  measure("  Near a fistful", near_a_fistful, 1995, &four, 2);
-  measure("  Over the limit too", over_the_limit_too, 1995, &four, 6);
-  measure("99.99 euros from 16 tubes of 255", plan, 9999, &euros, 200);
-  measure("  Near a fistful", near_a_fistful, 9999, &euros, 400);
-  measure("  Over the limit too", over_the_limit_too, 9999, &euros, 1200);
-  measure("$500 from 4 tubes of 65,535", plan, 50000, &fullest, 5000);
-  measure("  Near a fistful", near_a_fistful, 50000, &fullest, 10000);
-  measure("  Over the limit too", over_the_limit_too, 50000, &fullest, 30000);
+  measure("$19.95 from 4 tubes of 80", plan, 1995, &four, 1.5);
+  measure("  Near a fistful", near_a_fistful, 1995, &four, 1.5);
+  measure("  Over the limit too", over_the_limit_too, 1995, &four, 2);
+  measure("99.99 euros from 16 tubes of 255", plan, 9999, &euros, 2000);
+  measure("  Near a fistful", near_a_fistful, 9999, &euros, 4000);
+  measure("  Over the limit too", over_the_limit_too, 9999, &euros, 5000);
+  measure("$500 from 4 tubes of 65,535", plan, 50000, &fullest, 15000);
+  measure("  Near a fistful", near_a_fistful, 50000, &fullest, 20000);
+  measure("  Over the limit too", over_the_limit_too, 50000, &fullest, 25000);
   CHECK(quotes_too_low == 0);
 }
