@@ -1,15 +1,12 @@
 # Notes
 
-## Open questions
-None.
-
 ## Rules that must always hold
-1. **Exact.** I get exactly the change that I'm owed, or I'm told that it can't be paid. The library
-   offers no near amount, and a sale is refused if its change can't be paid exactly at the outset.
+1. **Exact.** I get exactly the change that I'm owed, or I'm told that it can't be paid.
 2. **Real coins.** A plan never asks a tube for more coins than it holds, or a jammed tube for any.
 3. **No missed payout.** If the coins on hand can make my change, I get it.
-4. **Reserves.** My reserves aren't touched if some payout could leave them all alone, whatever my
-   handful limit.
+4. **Reserves.** My reserves aren't touched if some payout could leave them all alone, however many
+   coins that takes, and whatever my handful limit. No plan takes a reserve coin while leaving a
+   working tube of the same coin above its reserve.
 5. **Scarce coins.** A tube that's running low is spared, but not at the price of a fistful: more
    than 4.5 times the coins of the smallest payout that rule 4 allows. That goes for a tube that's
    down to its reserve too, once some reserve has to be used. If well stocked tubes can stand in for
@@ -28,33 +25,22 @@ None.
 10. **No needless refusal.** My money is refused only if the credit already covers the highest price,
     the new credit wouldn't fit in an amount or couldn't be paid back, or it would reach the highest
     price and buy nothing with exact change. A call that fails refuses everything, and assures nothing.
-11. **Within my limit.** A plan that's already within my handful limit doesn't change.
-12. **Never more coins.** A limit never gives me more coins than I'd get without it. That holds for
-    each plan, and for a whole payout only if nothing jams.
-13. **No lost sale.** A limit never costs me a sale or a refund that the tubes could pay without it.
-    That holds for each plan, and for a whole payout only if nothing jams. A limit can change what's
-    left in the tubes for later customers.
-14. **Every cent.** Every cent that I insert in the sample machine ends as my item, as coins in my
-    hand, or in the unpaid total. After my payout, none of it is left as credit.
-15. **All that can be paid.** The sample machine never overpays me, and never leaves me short while a
-    working tube holds a coin that fits what I'm still owed.
-16. **Spare coins first.** No plan takes a reserve coin while leaving a working tube of the same coin
-    above its reserve.
+11. **A harmless limit.** My handful limit only changes a plan that's over it, and only to one with
+    fewer coins. It never costs me a sale or a refund that the tubes could pay without it. That holds
+    for each plan, and for a whole payout only if nothing jams. A limit can change what's left in the
+    tubes for later customers.
+12. **Every cent.** Every cent that I insert in the sample machine ends as my item, as coins in my
+    hand, or in the unpaid total, and none is left as credit after my payout. The machine never
+    overpays me, and never leaves me short while a working tube holds a coin that fits what I'm still
+    owed.
 
 ## Other rules
-- A reserve never blocks a sale: change counts as possible even if it needs reserve coins.
 - A tube that's already below its reserve is all reserve. Leaving it untouched counts as leaving its
   reserve alone.
-- A reserve is kept even at the price of a fistful: $2 comes out as forty nickels if only they are
-  above their reserve.
 - Tubes may come in any order, and several may hold the same coin. A value of 0 is a slot with no
   tube, and is never used.
-- Of two equally good payouts, the one with fewer coins from the last tube wins, then from the tube
-  before that, and so on. If just one of them is a fistful, that can decide whether a reserve is spared.
-- A plan that's over the handful limit gives way to the payout with the fewest coins that rule 4
-  allows. Points settle a tie, then reserve coins, and only then the order of the tubes. If none has
-  fewer coins, the plan stands. Either is paid even if it's over the limit, and a limit of 0 is no limit.
-- The limit is for one plan. After a jam, the remainder has the whole limit again.
+- Of two equally good payouts, with or without a limit, the one with fewer coins from the last tube
+  wins, then from the tube before that, and so on.
 - The unpaid total is 64-bit, and the sample machine never resets it. It also counts what goes unpaid
   when firmware calls `machine_pay` directly.
 - A machine with every tube taken out refuses any change, and needs no extra scratch to say so.
@@ -63,11 +49,9 @@ None.
 - Reserves never alter which kinds are taken, or which prices are assured.
 - A free item counts as a price that can be sold. So with one on the list, a piece that reaches the
   highest price is taken if it can be paid back, even if it can buy nothing else.
-- A piece counts as stock for its own refund and sale, unless it goes to the cash box, or its tube is
-  jammed or holds 65,535. Pieces that aren't yet inserted never count as stock for an assurance.
 - A wrong kind fails the call even if its tube is jammed, or there are no prices. A slot with no tube
   holds another value, so a kind whose tube is taken out has to go to the cash box.
 - Asking what to take needs its full scratch at any credit, so a shortage shows while the machine is
   idle, and not once it holds money.
-- If a call to ask what to take has several faults, it reports the room for answers first, then a
-  kind worth 0, then a kind's tube, and then the scratch.
+- A call with several faults reports the room for its drops or answers first, then a kind worth 0,
+  then a kind's tube, and then the scratch.

@@ -117,7 +117,7 @@ export fn plan(owed: u32, tubes: [Tube], edit scratch: [Cost], edit drops: [u16]
     rules.no_reserve_coins(tubes, drops)
   }
 
-  // **Spare coins first.**
+  // **Reserves,** between tubes of the same coin.
   claim if succeeds { rules.spends_spares_first(tubes, drops) }
 
   // **Scarce coins.** The only excuse for a fistful is that it leaves every reserve alone, and the
@@ -222,13 +222,11 @@ export fn plan_with_limit(
     every drop in drops { drop == 0 }
   }
 
-  // **Within my limit.**
+  // **A harmless limit.** A plan only changes if it's over the limit, and only for a smaller one.
   claim if limit == 0 or usual.sum() <= limit { drops == usual }
-
-  // **Never more coins.** The plan only changes for a smaller one.
   claim drops == usual or drops.sum() < usual.sum()
 
-  // **No lost sale,** and **A straight answer.** It fails just as `plan` does.
+  // **A harmless limit,** and **A straight answer.** It fails just as `plan` does.
   claim if drops.size != tubes.size {
     fails :wrong_drops_size
   } else if not has_room {
@@ -246,7 +244,7 @@ export fn plan_with_limit(
     }
   }
 
-  // **Spare coins first.**
+  // **Reserves,** between tubes of the same coin.
   claim if succeeds { rules.spends_spares_first(tubes, drops) }
 
   // Over the limit, the only excuse for passing over a smaller payout is to leave the reserves
