@@ -241,8 +241,10 @@ test "a plan that's over the limit stands if no payout is smaller" {
   tubes = stocked(0, 20, 80)
   expect limited(30, tubes, 2) == [0, 3, 0] and is_payable(30, tubes)
 
-  // The first tube's dime is as few coins and as few points, but more of a reserve.
-  expect limited(110, reserved_tubes([(10, 5, 5), (10, 6, 5), (100, 5, 5)]), 1) == [0, 1, 1]
+  // A 100, a 50 and two 5s would score fewer points, but that's no fewer coins.
+  low_tubes = reserved_tubes([(5, 16, 4), (20, 7, 4), (50, 4, 4), (100, 4, 4)])
+  expect planned(160, low_tubes) == [0, 3, 0, 1]
+  expect limited(160, low_tubes, 3) == [0, 3, 0, 1]
 }
 
 test "of the smallest payouts, a limit picks by points, and a tie goes to the earlier tube" {
@@ -276,6 +278,20 @@ test "with a limit, wrong buffers fail the call, and leave nothing to drop" {
   expect drops == [0, 0]
 }
 
+test "wrong room for drops is reported before scratch, of which owing nothing needs one entry" {
+  tubes = stocked(40, 40, 40)
+  var scratch = List<Cost>(), drops: List<u16> = [1, 1]
+  expect plan(30, tubes, edit scratch, edit drops) fails :wrong_drops_size
+  expect plan_with_limit(30, tubes, 3, edit scratch, edit drops) fails :wrong_drops_size
+
+  drops = [1, 1, 1]
+  expect plan(0, tubes, edit scratch, edit drops) fails :scratch_too_small
+  expect plan_with_limit(0, tubes, 3, edit scratch, edit drops) fails :scratch_too_small
+
+  expect scratch_size(0, tubes) == 1
+  expect planned(0, tubes) == [0, 0, 0] and limited(0, tubes, 3) == [0, 0, 0]
+}
+
 test "a limit doesn't dip into a reserve that could be left alone" {
   expect limited(100, reserved_tubes([(10, 40, 0), (25, 4, 4)]), 9) == [10, 0]
   expect limited(200, reserved_tubes([(100, 5, 5), (5, 60, 5)]), 1) == [0, 40]
@@ -291,6 +307,10 @@ test "once a reserve has to be used, a limit may take more of it" {
   tubes = reserved_tubes([(5, 15, 0), (25, 4, 4)])
   expect limited(100, tubes, 0) == [15, 1]
   expect limited(100, tubes, 12) == [0, 4]
+}
+
+test "a limit doesn't trade a spare dime for a reserve dime from an earlier tube" {
+  expect limited(110, reserved_tubes([(10, 5, 5), (10, 6, 5), (100, 5, 5)]), 1) == [0, 1, 1]
 }
 
 test "a smaller handful takes a spare dime before a reserve dime, and only then goes by order" {

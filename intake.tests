@@ -62,6 +62,12 @@ test "a note that could be paid back is refused if it could buy nothing" {
     == Answers { taken: [5, 10, 25, 100, 500], assured: [] }
 }
 
+test "a free item counts as something that a note could buy" {
+  tubes = [Tube { value: 25, count: 20 }]
+  expect ask(0, tubes, [135], [five_dollars]) == Answers { taken: [], assured: [] }
+  expect ask(0, tubes, [135, 0], [five_dollars]) == Answers { taken: [500], assured: [0] }
+}
+
 test "a coin is its own refund, unless it goes to the cash box or a jammed tube" {
   kinds = [quarter, Kind { value: 10 }, one_dollar]
   var tubes = stocked(0, 0, 0)
@@ -141,6 +147,15 @@ test "too little scratch, or room for the wrong number of answers, fails the cal
   expect problem_with(0, usual_kinds, size, 5, each(0, 1, 3)) == :wrong_answers_size
 }
 
+test "of several faults, the room comes first, then a kind's value, its tube, and the scratch" {
+  misrouted = Kind { value: 10, tube: 2 }
+  worthless = Kind { value: 0 }
+  expect problem_with(0, [misrouted, worthless], 0, 2, 2, prices: [125]) == :wrong_answers_size
+  expect problem_with(0, [misrouted, worthless], 0, 2, 1, prices: [125]) == :wrong_kind_value
+  expect problem_with(0, [misrouted, one_dollar], 0, 2, 1, prices: [125]) == :wrong_kind_tube
+  expect problem_with(0, [dime, one_dollar], 0, 2, 1, prices: [125]) == :scratch_too_small
+}
+
 // Asks a well stocked machine, and checks that a call that fails wipes the answers from before.
 fn problem_with(
   credit: u32,
@@ -148,6 +163,7 @@ fn problem_with(
   size: Int,
   kind_answers: Int,
   price_answers: Int,
+  prices: [u32] = [125, 135],
 ) -> change.Problem? {
   tubes = stocked(40, 40, 40)
   var scratch = used_scratch(size), takes = List.filled(kind_answers, true)
@@ -155,7 +171,7 @@ fn problem_with(
   change.what_to_take(
     credit,
     tubes,
-    [125, 135],
+    prices,
     kinds,
     edit scratch,
     edit takes,

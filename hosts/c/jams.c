@@ -1,4 +1,4 @@
-// Jams the sample machine's motors, and checks what becomes of the customer's money.
+// Checks what becomes of a customer's money in the sample machine, above all when its motors jam.
 #include <string.h>
 #include "check.h"
 #include "machine.h"
@@ -99,6 +99,36 @@ static void refuses_a_sale_without_exact_change(void) {
   CHECK(!machine_buy(&machine, 0, &change));
   CHECK(machine.credit == 500 && machine.tubes[QUARTERS].count == 20);
   CHECK(is_payout(machine_return_coins(&machine), 0, 0, 20, 0) && machine.unpaid_total == 0);
+}
+
+static void sends_a_coin_to_the_cash_box_if_its_tube_is_full(void) {
+  Machine machine = stocked(40, 40, 80);
+  insert(&machine, QUARTERS, 1);
+  CHECK(machine.credit == 25 && machine.tubes[QUARTERS].count == 80);
+  CHECK(is_payout(machine_return_coins(&machine), 0, 0, 1, 0) && machine.tubes[QUARTERS].count == 79);
+}
+
+static void keeps_its_only_dollar_unless_quarters_are_over_the_limit(void) {
+  Machine unlimited = stocked(40, 40, 40);
+  Machine limited = unlimited;
+  limited.handful_limit = 3;
+
+  insert(&unlimited, DOLLARS, 1);
+  CHECK(is_payout(machine_return_coins(&unlimited), 0, 0, 4, 0) && unlimited.tubes[DOLLARS].count == 1);
+
+  insert(&limited, DOLLARS, 1);
+  Payout refund = machine_return_coins(&limited);
+  const uint16_t the_dollar[TUBE_COUNT] = {[DOLLARS] = 1};
+  CHECK(memcmp(refund.dropped, the_dollar, sizeof the_dollar) == 0 && refund.unpaid == 0);
+}
+
+static void pays_what_it_can_of_an_odd_amount(void) {
+  Machine unlimited = stocked(0, 40, 4);
+  Machine limited = unlimited;
+  limited.handful_limit = 9;
+
+  CHECK(is_payout(machine_pay(&unlimited, 103), 0, 10, 0, 3) && unlimited.unpaid_total == 3);
+  CHECK(is_payout(machine_pay(&limited, 103), 0, 0, 4, 3) && limited.unpaid_total == 3);
 }
 
 // A machine with any stock and settings, most of whose motors will soon jam.
@@ -225,6 +255,9 @@ int main(void) {
   pays_what_it_can_after_a_further_jam();
   returns_what_it_can_if_a_tube_jammed_beforehand();
   refuses_a_sale_without_exact_change();
+  sends_a_coin_to_the_cash_box_if_its_tube_is_full();
+  keeps_its_only_dollar_unless_quarters_are_over_the_limit();
+  pays_what_it_can_of_an_odd_amount();
 
   for (int i = 0; i < 2000; i++) accounts_for_every_cent(drawn_machine());
   for (int i = 0; i < 20000; i++) pays_all_that_it_can(drawn_machine());
