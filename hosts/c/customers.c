@@ -3,24 +3,14 @@
 #include <stdio.h>
 #include <string.h>
 #include "check.h"
+#include "loading.h"
 #include "machine.h"
 #include "random.h"
 
-enum { ROUNDS = 100, CUSTOMERS_PER_ROUND = 150, ITEM_COUNT = 30 };
+enum { ROUNDS = 100, CUSTOMERS_PER_ROUND = 150, ITEM_COUNT = 30, RESERVE = 4 };
 
 typedef enum { TAKES_EVERYTHING, ASKS_FIRST, ASKS_FIRST_AND_JAMS } Setup;
 typedef struct { long sales, assured_sales, coin_returns, turned_away, stranded; } Totals;
-
-static Machine restocked(Setup setup) {
-  Machine machine = {.item_count = ITEM_COUNT};
-  for (int i = 0; i < ITEM_COUNT; i++) machine.prices[i] = 75 + 5 * i;
-  for (int i = 0; i < TUBE_COUNT; i++) {
-    machine.tubes[i] = (change_Tube){.value = kind_values[i], .count = i == DOLLARS ? 0 : 40, .reserve = 4};
-    if (setup == ASKS_FIRST_AND_JAMS) machine.jams_on_try[i] = random_below(400);
-  }
-  machine_refresh(&machine);
-  return machine;
-}
 
 static int next_piece(uint32_t habit) {
   static const int pocket[] = {NICKELS, DIMES, QUARTERS, QUARTERS, QUARTERS, QUARTERS};
@@ -73,7 +63,11 @@ static void trade(const char *title, Setup setup) {
   Totals totals = {0};
   random_state = 1;
   for (int round = 0; round < ROUNDS; round++) {
-    Machine machine = restocked(setup);
+    Machine machine = loaded(40, 40, 40, 0, RESERVE);
+    for (int item = 0; item < ITEM_COUNT; item++) machine = with_item(machine, 75 + 5 * item);
+    if (setup == ASKS_FIRST_AND_JAMS) {
+      for (int i = 0; i < TUBE_COUNT; i++) machine.jams_on_try[i] = random_below(400);
+    }
     for (int customer = 0; customer < CUSTOMERS_PER_ROUND; customer++) serve(&machine, setup, &totals);
   }
   printf("%-20s %5ld sales (%5ld assured), %3ld coin returns, %4ld turned away, %3ld stranded\n", title,
@@ -82,11 +76,7 @@ static void trade(const char *title, Setup setup) {
 
 // README.md warns operators of this.
 static void refunds_come_before_reserves(void) {
-  Machine machine = restocked(ASKS_FIRST);
-  machine.prices[0] = 125;
-  machine.prices[1] = 135;
-  machine.item_count = 2;
-  machine_refresh(&machine);
+  Machine machine = with_item(with_item(loaded(40, 40, 40, 0, RESERVE), 125), 135);
   for (int note = 0; note < 16; note++) {
     CHECK(machine_insert(&machine, ONE_DOLLAR_NOTES));
     CHECK(machine_return_coins(&machine).unpaid == 0);

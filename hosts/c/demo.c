@@ -1,6 +1,9 @@
 // Serves a few customers from a simulated machine, and prints what each one gets.
 #include <stdio.h>
+#include "loading.h"
 #include "machine.h"
+
+enum { RESERVE = 5 };
 
 static void print_payout(const Machine *machine, Payout payout) {
   for (int i = TUBE_COUNT - 1; i >= 0; i--) {
@@ -23,10 +26,7 @@ static void serve(const char *situation, Machine machine, uint32_t owed) {
 // A customer offers some pieces of one kind for the cheaper of two items, and presses the coin
 // return if there's no sale.
 static void visit(const char *situation, Machine machine, int kind, int pieces) {
-  machine.prices[0] = 135;
-  machine.prices[1] = 150;
-  machine.item_count = 2;
-  machine_refresh(&machine);
+  machine = with_item(with_item(machine, 135), 150);
   printf("%s%s:", situation, machine.exact_change_only ? " (exact change only)" : "");
   for (int i = 0; i < pieces; i++) {
     printf(" %s %u,", machine_insert(&machine, kind) ? "takes" : "refuses", kind_values[kind]);
@@ -45,22 +45,10 @@ static void visit(const char *situation, Machine machine, int kind, int pieces) 
   print_payout(&machine, payout);
 }
 
-static Machine stocked(uint16_t nickels, uint16_t dimes, uint16_t quarters, uint16_t dollars) {
-  return (Machine){.tubes = {
-    [NICKELS] = {.value = 5, .count = nickels, .reserve = 5},
-    [DIMES] = {.value = 10, .count = dimes, .reserve = 5},
-    [QUARTERS] = {.value = 25, .count = quarters, .reserve = 5},
-    [DOLLARS] = {.value = 100, .count = dollars, .reserve = 5},
-  }};
-}
-
 // A machine that's low on quarters, with no reserves, no dollar coins and one item, at $1.25.
 static Machine low_on_quarters(uint16_t handful_limit) {
-  Machine machine = stocked(40, 40, 4, 0);
-  for (int i = 0; i < TUBE_COUNT; i++) machine.tubes[i].reserve = 0;
-  machine.prices[machine.item_count++] = 125;
+  Machine machine = with_item(loaded(40, 40, 4, 0, NO_RESERVE), 125);
   machine.handful_limit = handful_limit;
-  machine_refresh(&machine);
   return machine;
 }
 
@@ -77,25 +65,25 @@ static void pay_in_notes(const char *situation, Machine machine, int notes) {
 }
 
 int main(void) {
-  serve("Full tubes", stocked(60, 60, 60, 60), 145);
-  serve("No nickels", stocked(0, 60, 60, 60), 30);
-  serve("No nickels", stocked(0, 60, 60, 60), 15);
-  serve("Dimes running low", stocked(60, 12, 60, 60), 35);
-  serve("Quarters at their reserve", stocked(60, 60, 5, 60), 50);
+  serve("Full tubes", loaded(60, 60, 60, 60, RESERVE), 145);
+  serve("No nickels", loaded(0, 60, 60, 60, RESERVE), 30);
+  serve("No nickels", loaded(0, 60, 60, 60, RESERVE), 15);
+  serve("Dimes running low", loaded(60, 12, 60, 60, RESERVE), 35);
+  serve("Quarters at their reserve", loaded(60, 60, 5, 60, RESERVE), 50);
   serve("Every tube taken out", (Machine){0}, 500);
 
-  Machine sticky = stocked(60, 60, 60, 60);
+  Machine sticky = loaded(60, 60, 60, 60, RESERVE);
   sticky.jams_on_try[QUARTERS] = 2;
   serve("The second quarter jams", sticky, 75);
 
   sticky.jams_on_try[DIMES] = sticky.jams_on_try[NICKELS] = 1;
   serve("So do the dimes and nickels", sticky, 75);
 
-  visit("Full tubes", stocked(60, 60, 60, 60), FIVE_DOLLAR_NOTES, 2);
-  visit("Low tubes", stocked(4, 4, 8, 0), FIVE_DOLLAR_NOTES, 1);
-  visit("Low tubes", stocked(4, 4, 8, 0), ONE_DOLLAR_NOTES, 2);
-  visit("Only quarters", stocked(0, 0, 20, 0), ONE_DOLLAR_NOTES, 2);
-  visit("Empty tubes", stocked(0, 0, 0, 0), QUARTERS, 3);
+  visit("Full tubes", loaded(60, 60, 60, 60, RESERVE), FIVE_DOLLAR_NOTES, 2);
+  visit("Low tubes", loaded(4, 4, 8, 0, RESERVE), FIVE_DOLLAR_NOTES, 1);
+  visit("Low tubes", loaded(4, 4, 8, 0, RESERVE), ONE_DOLLAR_NOTES, 2);
+  visit("Only quarters", loaded(0, 0, 20, 0, RESERVE), ONE_DOLLAR_NOTES, 2);
+  visit("Empty tubes", loaded(0, 0, 0, 0, RESERVE), QUARTERS, 3);
   visit("Every tube taken out", (Machine){0}, QUARTERS, 1);
 
   pay_in_notes("No handful limit", low_on_quarters(0), 1);
@@ -105,7 +93,7 @@ int main(void) {
 
   // Two nickels drop before the jam. Sparing the dimes then takes five more, and the limit is for
   // those alone.
-  Machine low_on_dimes = stocked(60, 12, 60, 60);
+  Machine low_on_dimes = loaded(60, 12, 60, 60, RESERVE);
   low_on_dimes.jams_on_try[QUARTERS] = 1;
   low_on_dimes.handful_limit = 5;
   serve("A limit of 5, and the quarter jams", low_on_dimes, 35);

@@ -1,19 +1,9 @@
 // Checks what becomes of a customer's money in the sample machine, above all when its motors jam.
 #include <string.h>
 #include "check.h"
+#include "loading.h"
 #include "machine.h"
 #include "random.h"
-
-// A machine with one item at $1.25, an empty dollar tube, no reserves and no handful limit.
-static Machine stocked(uint16_t nickels, uint16_t dimes, uint16_t quarters) {
-  const uint16_t counts[TUBE_COUNT] = {nickels, dimes, quarters, 0};
-  Machine machine = {.prices = {125}, .item_count = 1};
-  for (int i = 0; i < TUBE_COUNT; i++) {
-    machine.tubes[i] = (change_Tube){.value = kind_values[i], .count = counts[i]};
-  }
-  machine_refresh(&machine);
-  return machine;
-}
 
 static void insert(Machine *machine, int kind, int pieces) {
   for (int i = 0; i < pieces; i++) CHECK(machine_insert(machine, kind));
@@ -31,8 +21,7 @@ static bool is_payout(Payout payout, uint16_t nickels, uint16_t dimes, uint16_t 
 }
 
 static void serves_the_next_customer_after_a_jam(uint16_t reserve) {
-  Machine machine = stocked(10, 10, 40);
-  for (int i = 0; i < TUBE_COUNT; i++) machine.tubes[i].reserve = reserve;
+  Machine machine = with_item(loaded(10, 10, 40, 0, reserve), 125);
   machine.jams_on_try[QUARTERS] = 1;
   insert(&machine, FIVE_DOLLAR_NOTES, 1);
   CHECK(is_payout(buy(&machine), 10, 10, 0, 225));
@@ -47,7 +36,7 @@ static void serves_the_next_customer_after_a_jam(uint16_t reserve) {
 }
 
 static void gives_unpaid_money_to_nobody_else(void) {
-  Machine machine = stocked(0, 0, 40);
+  Machine machine = with_item(loaded(0, 0, 40, 0, NO_RESERVE), 125);
   machine.jams_on_try[QUARTERS] = 11;
   machine.jams_on_try[DIMES] = 1;
   insert(&machine, FIVE_DOLLAR_NOTES, 1);
@@ -61,7 +50,7 @@ static void gives_unpaid_money_to_nobody_else(void) {
 }
 
 static void returns_what_it_can_in_dimes(void) {
-  Machine unlimited = stocked(0, 40, 4);
+  Machine unlimited = with_item(loaded(0, 40, 4, 0, NO_RESERVE), 125);
   unlimited.jams_on_try[QUARTERS] = 2;
   insert(&unlimited, ONE_DOLLAR_NOTES, 1);
   Machine limited = unlimited;
@@ -72,7 +61,7 @@ static void returns_what_it_can_in_dimes(void) {
 }
 
 static void pays_what_it_can_after_a_further_jam(void) {
-  Machine machine = stocked(10, 10, 40);
+  Machine machine = with_item(loaded(10, 10, 40, 0, NO_RESERVE), 125);
   machine.jams_on_try[QUARTERS] = 1;
   machine.jams_on_try[NICKELS] = 3;
   insert(&machine, FIVE_DOLLAR_NOTES, 1);
@@ -81,7 +70,7 @@ static void pays_what_it_can_after_a_further_jam(void) {
 }
 
 static void returns_what_it_can_if_a_tube_jammed_beforehand(void) {
-  Machine machine = stocked(1, 3, 4);
+  Machine machine = with_item(loaded(1, 3, 4, 0, NO_RESERVE), 125);
   insert(&machine, ONE_DOLLAR_NOTES, 1);
   machine.tubes[QUARTERS].is_jammed = true;
   CHECK(is_payout(machine_return_coins(&machine), 1, 3, 0, 65));
@@ -89,10 +78,7 @@ static void returns_what_it_can_if_a_tube_jammed_beforehand(void) {
 }
 
 static void refuses_a_sale_without_exact_change(void) {
-  Machine machine = stocked(0, 0, 20);
-  machine.prices[0] = 135;
-  machine.prices[machine.item_count++] = 150;
-  machine_refresh(&machine);
+  Machine machine = with_item(with_item(loaded(0, 0, 20, 0, NO_RESERVE), 135), 150);
   insert(&machine, FIVE_DOLLAR_NOTES, 1);
 
   Payout change;
@@ -102,14 +88,14 @@ static void refuses_a_sale_without_exact_change(void) {
 }
 
 static void sends_a_coin_to_the_cash_box_if_its_tube_is_full(void) {
-  Machine machine = stocked(40, 40, 80);
+  Machine machine = with_item(loaded(40, 40, 80, 0, NO_RESERVE), 125);
   insert(&machine, QUARTERS, 1);
   CHECK(machine.credit == 25 && machine.tubes[QUARTERS].count == 80);
   CHECK(is_payout(machine_return_coins(&machine), 0, 0, 1, 0) && machine.tubes[QUARTERS].count == 79);
 }
 
 static void keeps_its_only_dollar_unless_quarters_are_over_the_limit(void) {
-  Machine unlimited = stocked(40, 40, 40);
+  Machine unlimited = with_item(loaded(40, 40, 40, 0, NO_RESERVE), 125);
   Machine limited = unlimited;
   limited.handful_limit = 3;
 
@@ -123,7 +109,7 @@ static void keeps_its_only_dollar_unless_quarters_are_over_the_limit(void) {
 }
 
 static void pays_what_it_can_of_an_odd_amount(void) {
-  Machine unlimited = stocked(0, 40, 4);
+  Machine unlimited = with_item(loaded(0, 40, 4, 0, NO_RESERVE), 125);
   Machine limited = unlimited;
   limited.handful_limit = 9;
 

@@ -3,6 +3,7 @@
 #include <stdio.h>
 #include <string.h>
 #include "check.h"
+#include "loading.h"
 #include "machine.h"
 #include "random.h"
 
@@ -17,16 +18,6 @@ static const Loadings mixed = {5, {
 
 // Here the quarters run low too, and sparing them uses up the small coins.
 static const Loadings no_dollars = {1, {{40, 40, 40, 0}}};
-
-static Machine restocked(const Loadings *loadings, int round) {
-  static const uint32_t values[TUBE_COUNT] = {5, 10, 25, 100};
-  const uint16_t *counts = loadings->counts[round % loadings->size];
-  Machine machine = {0};
-  for (int i = 0; i < TUBE_COUNT; i++) {
-    machine.tubes[i] = (change_Tube){.value = values[i], .count = counts[i], .reserve = RESERVE};
-  }
-  return machine;
-}
 
 // Looks for a payout from the first `tube_count` tubes, trying large coins first. It's written
 // without the library, so that it can judge it.
@@ -129,7 +120,8 @@ static Totals trade(const char *title, const Loadings *loadings, Payer *pay, boo
   Totals totals = {0};
   random_state = 1;
   for (int round = 0; round < ROUNDS; round++) {
-    Machine machine = restocked(loadings, round);
+    const uint16_t *counts = loadings->counts[round % loadings->size];
+    Machine machine = loaded(counts[NICKELS], counts[DIMES], counts[QUARTERS], counts[DOLLARS], RESERVE);
     for (int i = 0; has_jams && i < TUBE_COUNT; i++) machine.jams_on_try[i] = random_below(400);
     for (int customer = 0; customer < CUSTOMERS_PER_ROUND; customer++) {
       Machine after = machine;
