@@ -6,16 +6,12 @@
 #include "loading.h"
 #include "machine.h"
 #include "random.h"
+#include "simulation.h"
 
-enum { ROUNDS = 100, CUSTOMERS_PER_ROUND = 150, ITEM_COUNT = 30, RESERVE = 4 };
+enum { ROUNDS = 100 };
 
 typedef enum { TAKES_EVERYTHING, ASKS_FIRST, ASKS_FIRST_AND_JAMS } Setup;
 typedef struct { long sales, assured_sales, coin_returns, turned_away, stranded; } Totals;
-
-static int next_piece(uint32_t habit) {
-  static const int pocket[] = {NICKELS, DIMES, QUARTERS, QUARTERS, QUARTERS, QUARTERS};
-  return habit == 0 ? FIVE_DOLLAR_NOTES : habit < 12 ? ONE_DOLLAR_NOTES : pocket[random_below(6)];
-}
 
 static int jam_count(const Machine *machine) {
   int count = 0;
@@ -27,13 +23,14 @@ static int jam_count(const Machine *machine) {
 // item's button, and the coin return if that does nothing.
 static void serve(Machine *machine, Setup setup, Totals *totals) {
   const Machine idle = *machine;
+  const Customer customer = next_customer();
 
-  uint32_t item = random_below(ITEM_COUNT), habit = random_below(20), inserted = 0;
-  bool was_assured = idle.is_assured[item];
+  uint32_t price = price_of(customer.item), inserted = 0;
+  bool was_assured = idle.is_assured[customer.item];
   CHECK(was_assured || idle.exact_change_only);
-  while (inserted < machine->prices[item]) {
+  while (inserted < price) {
     if (setup == TAKES_EVERYTHING) memset(machine->takes, true, sizeof machine->takes);
-    int kind = next_piece(habit);
+    int kind = next_piece(customer);
     if (!machine_insert(machine, kind)) break;
     inserted += kind_values[kind];
     was_assured &= idle.takes[kind];
@@ -44,11 +41,11 @@ static void serve(Machine *machine, Setup setup, Totals *totals) {
   }
 
   Payout payout;
-  bool is_sold = machine_buy(machine, item, &payout);
-  if (was_assured && inserted >= machine->prices[item]) CHECK(is_sold);
+  bool is_sold = machine_buy(machine, customer.item, &payout);
+  if (was_assured && inserted >= price) CHECK(is_sold);
   if (!is_sold) payout = machine_return_coins(machine);
 
-  uint32_t received = is_sold ? machine->prices[item] : 0;
+  uint32_t received = is_sold ? price : 0;
   for (int i = 0; i < TUBE_COUNT; i++) received += payout.dropped[i] * kind_values[i];
   CHECK(received + payout.unpaid == inserted && machine->credit == 0);
   if (received < inserted && setup != TAKES_EVERYTHING) CHECK(jam_count(machine) > jam_count(&idle));
@@ -64,10 +61,8 @@ static void trade(const char *title, Setup setup) {
   random_state = 1;
   for (int round = 0; round < ROUNDS; round++) {
     Machine machine = loaded(40, 40, 40, 0, RESERVE);
-    for (int item = 0; item < ITEM_COUNT; item++) machine = with_item(machine, 75 + 5 * item);
-    if (setup == ASKS_FIRST_AND_JAMS) {
-      for (int i = 0; i < TUBE_COUNT; i++) machine.jams_on_try[i] = random_below(400);
-    }
+    for (int item = 0; item < ITEM_COUNT; item++) machine = with_item(machine, price_of(item));
+    if (setup == ASKS_FIRST_AND_JAMS) schedule_jams(&machine);
     for (int customer = 0; customer < CUSTOMERS_PER_ROUND; customer++) serve(&machine, setup, &totals);
   }
   printf("%-20s %5ld sales (%5ld assured), %3ld coin returns, %4ld turned away, %3ld stranded\n", title,

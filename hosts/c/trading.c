@@ -6,8 +6,9 @@
 #include "loading.h"
 #include "machine.h"
 #include "random.h"
+#include "simulation.h"
 
-enum { ROUNDS = 500, CUSTOMERS_PER_ROUND = 150, RESERVE = 4, HANDFUL = 12 };
+enum { ROUNDS = 500, HANDFUL = 12 };
 
 // How many coins the operator loads. The rounds take turns, so that each tube gets to run low.
 typedef struct { int size; uint16_t counts[5][TUBE_COUNT]; } Loadings;
@@ -98,18 +99,12 @@ static bool pay_with_limit(Machine *machine, uint32_t owed, Payout *payout) {
 // Takes one customer's money, and returns the change that they're owed. Coins go into their tubes
 // while there's room, and notes go to the cash box.
 static uint32_t take_money(Machine *machine) {
-  uint32_t price = 75 + 5 * random_below(30), credit = 0, habit = random_below(20);
+  const Customer customer = next_customer();
+  uint32_t price = price_of(customer.item), credit = 0;
   while (credit < price) {
-    if (habit == 0) {
-      credit += 500;
-    } else if (habit < 12) {
-      credit += 100;
-    } else {
-      static const int pocket[] = {NICKELS, DIMES, QUARTERS, QUARTERS, QUARTERS, QUARTERS};
-      change_Tube *tube = &machine->tubes[pocket[random_below(6)]];
-      if (tube->count < TUBE_CAPACITY) tube->count++;
-      credit += tube->value;
-    }
+    int kind = next_piece(customer);
+    if (kind < TUBE_COUNT && machine->tubes[kind].count < TUBE_CAPACITY) machine->tubes[kind].count++;
+    credit += kind_values[kind];
   }
   return credit - price;
 }
@@ -122,7 +117,7 @@ static Totals trade(const char *title, const Loadings *loadings, Payer *pay, boo
   for (int round = 0; round < ROUNDS; round++) {
     const uint16_t *counts = loadings->counts[round % loadings->size];
     Machine machine = loaded(counts[NICKELS], counts[DIMES], counts[QUARTERS], counts[DOLLARS], RESERVE);
-    for (int i = 0; has_jams && i < TUBE_COUNT; i++) machine.jams_on_try[i] = random_below(400);
+    if (has_jams) schedule_jams(&machine);
     for (int customer = 0; customer < CUSTOMERS_PER_ROUND; customer++) {
       Machine after = machine;
       Payout payout = {0};
