@@ -2,6 +2,7 @@
 // also serves them with every slot forced open, which shows what asking first prevents.
 #include <stdio.h>
 #include <string.h>
+#include "balance.h"
 #include "check.h"
 #include "loading.h"
 #include "machine.h"
@@ -40,20 +41,20 @@ static void serve(Machine *machine, Setup setup, Totals *totals) {
     return;
   }
 
+  const Machine before = *machine;
   Payout payout;
   bool is_sold = machine_buy(machine, customer.item, &payout);
   if (was_assured && inserted >= price) CHECK(is_sold);
   if (!is_sold) payout = machine_return_coins(machine);
 
-  uint32_t received = is_sold ? price : 0;
-  for (int i = 0; i < TUBE_COUNT; i++) received += payout.dropped[i] * kind_values[i];
-  CHECK(received + payout.unpaid == inserted && machine->credit == 0);
-  if (received < inserted && setup != TAKES_EVERYTHING) CHECK(jam_count(machine) > jam_count(&idle));
+  check_balance(&before, machine, is_sold ? inserted - price : inserted, payout);
+  CHECK(machine->credit == 0);
+  if (payout.unpaid > 0 && setup != TAKES_EVERYTHING) CHECK(jam_count(machine) > jam_count(&idle));
 
   totals->sales += is_sold;
   totals->assured_sales += is_sold && was_assured;
-  totals->coin_returns += !is_sold && received == inserted;
-  totals->stranded += received < inserted;
+  totals->coin_returns += !is_sold && payout.unpaid == 0;
+  totals->stranded += payout.unpaid > 0;
 }
 
 static void trade(const char *title, Setup setup) {

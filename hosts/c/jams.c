@@ -1,5 +1,6 @@
 // Checks what becomes of a customer's money in the sample machine, above all when its motors jam.
 #include <string.h>
+#include "balance.h"
 #include "check.h"
 #include "loading.h"
 #include "machine.h"
@@ -180,18 +181,14 @@ static void add_coins_due(Machine machine, uint32_t owed, uint16_t due[TUBE_COUN
   }
 }
 
-// Checks a payout of `owed`, which took the machine from `before` to `after`.
+// Checks that a payout balances, and is all that the working tubes could pay of `owed`.
 static void check_payout(const Machine *before, const Machine *after, uint32_t owed, Payout payout) {
-  uint64_t paid = 0;
+  check_balance(before, after, owed, payout);
   for (int i = 0; i < TUBE_COUNT; i++) {
     change_Tube tube = after->tubes[i];
-    CHECK(payout.dropped[i] + tube.count == before->tubes[i].count);
-    paid += payout.dropped[i] * tube.value;
-
     bool has_a_coin = tube.value > 0 && tube.count > 0 && !tube.is_jammed;
     if (has_a_coin) CHECK(payout.unpaid < tube.value);
   }
-  CHECK(paid + payout.unpaid == owed);
 
   uint16_t due[TUBE_COUNT] = {0};
   add_coins_due(*before, owed, due);

@@ -2,6 +2,7 @@
 // the same customers with the largest coins that work, to compare the two ways.
 #include <stdio.h>
 #include <string.h>
+#include "balance.h"
 #include "check.h"
 #include "loading.h"
 #include "machine.h"
@@ -58,17 +59,14 @@ static bool pay_by_library(Machine *machine, uint32_t owed, Payout *payout) {
   if (!is_possible) return false;
 
   *payout = machine_pay(machine, owed);
-  uint32_t paid = 0;
+  check_balance(&before, machine, owed, *payout);
+
   bool has_jammed = false, used_a_reserve = false;
   for (int i = 0; i < TUBE_COUNT; i++) {
     change_Tube was = before.tubes[i], is = machine->tubes[i];
-    CHECK(payout->dropped[i] + is.count == was.count);
-    paid += payout->dropped[i] * is.value;
     has_jammed |= is.is_jammed && !was.is_jammed;
     used_a_reserve |= is.count < was.count && is.count < is.reserve;
   }
-  CHECK(paid + payout->unpaid == owed);
-  CHECK(machine->unpaid_total == before.unpaid_total + payout->unpaid);
   if (payout->unpaid > 0) CHECK(has_jammed && !payout_exists(machine, true, payout->unpaid));
   if (used_a_reserve && !has_jammed) CHECK(!payout_exists(&before, false, owed));
   return true;
