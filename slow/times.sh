@@ -5,4 +5,4 @@ set -e
 out=dist/times
 stet release change.stet --lib c --freestanding -o $out
 cc -O2 -Wall -Wextra -Werror -iquote $out hosts/c/times.c $out/change_rt.c $out/libchange.a -o $out/times
-$out/times
+$out/times quotes

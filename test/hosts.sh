@@ -28,6 +28,9 @@ diff hosts/c/customers.expected dist/customers.out  # And these.
 build limits -DNDEBUG  # Firmware ships without its asserts.
 dist/limits
 
+build times
+dist/times deadline
+
 # Callers start by copying the example in README.md.
 awk '/^```/ { is_c = $0 == "```c"; next } is_c' README.md > dist/vend.c
 cc -O2 -Wall -Wextra -Werror -iquote dist/c dist/vend.c dist/change_rt.o dist/c/libchange.a -o dist/vend

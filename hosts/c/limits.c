@@ -200,39 +200,6 @@ static void refuses_everything_if_asked_wrongly(void) {
   CHECK(ask((Question){.scratch = {cells, 1}}).kind == change_NothingOrProblem_ok);
 }
 
-// Asks about sixty prices up to $5, eight kinds up to $20 and six tubes of 100, which should take
-// under 10 ms. The best of several runs leaves out most of a busy machine's noise.
-static void answers_in_time(const char *title, const uint32_t coins[6]) {
-  change_Tube tubes[6];
-  change_Kind kinds[8] = {[6] = {.value = 500}, [7] = {.value = 2000}};
-  for (uint32_t i = 0; i < 6; i++) {
-    tubes[i] = (change_Tube){.value = coins[i], .count = 100, .reserve = 5};
-    kinds[i] = (change_Kind){.value = coins[i], .tube = {.is_some = true, .value = i}};
-  }
-
-  uint32_t prices[60];
-  for (int i = 0; i < 60; i++) prices[i] = 500 - 5 * i;
-
-  static change_Cost cells[600];
-  bool takes[8], assured[60];
-  Question question = {0, {tubes, 6}, {prices, 60}, {kinds, 8}, {cells, 600}, {takes, 8}, {assured, 60}};
-  CHECK(change_intake_scratch_size(question.prices, question.kinds, question.tubes) == 600);
-
-  double slowest = 0;
-  for (question.credit = 0; question.credit < 500; question.credit += 55) {
-    double best = 1e9;
-    for (int run = 0; run < 5; run++) {
-      clock_t start = clock();
-      CHECK(ask(question).kind == change_NothingOrProblem_ok && takes[7] && assured[0]);
-      double ms = 1000.0 * (clock() - start) / CLOCKS_PER_SEC;
-      if (ms < best) best = ms;
-    }
-    if (best > slowest) slowest = best;
-  }
-  printf("%s: %.2f ms\n", title, slowest);
-  CHECK(slowest < 10);
-}
-
 // The credit is a whole tube of nickels, so one more can be paid back only if it counts as stock.
 static bool takes_one_more_nickel(uint16_t count) {
   static change_Cost cells[3 * UINT16_MAX];
@@ -254,9 +221,6 @@ int main(void) {
   turns_down_a_sale_without_enough_scratch();
   refuses_everything_if_asked_wrongly();
   CHECK(takes_one_more_nickel(UINT16_MAX - 1) && !takes_one_more_nickel(UINT16_MAX));
-
-  answers_in_time("What to take, with 6 kinds of coin", (uint32_t[]){5, 10, 25, 50, 100, 200});
-  answers_in_time("What to take, with 6 tubes of nickels", (uint32_t[]){5, 5, 5, 5, 5, 5});
 
   change_Tube usual[] = {
     {.value = 5, .count = 80, .reserve = 5},
