@@ -110,7 +110,7 @@ test "a coin can be its own change" {
   expect ask(10, stocked(0, 1, 0), [15, 20], [quarter]).taken == []
 }
 
-// It takes a credit of 65,535 coins for this to alter an answer, so that's left to limits.c.
+// It takes a credit of 65,535 coins for this to alter an answer, so that's left to largest.c.
 test "a tube whose count can go no higher acts as the cash box" {
   expect nickel.adds_to_stock(stocked(65_534, 0, 0))
   expect not nickel.adds_to_stock(stocked(65_535, 0, 0))

@@ -25,8 +25,11 @@ build customers
 dist/customers > dist/customers.out || { cat dist/customers.out; exit 1; }
 diff hosts/c/customers.expected dist/customers.out  # And these.
 
-build limits -DNDEBUG  # Firmware ships without its asserts.
-dist/limits
+build misuse -DNDEBUG  # Firmware ships without its asserts.
+dist/misuse
+
+build largest
+dist/largest
 
 build times
 dist/times deadline
