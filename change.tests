@@ -1,17 +1,7 @@
-// Makes tubes from each one's value and count.
-fn tubes_of(stock: [(u32, u16)]) -> List<Tube> {
-  stock.map(((value, count)) => Tube { value, count })
-}
+import ./helpers { stocked, tubes_of, used_scratch }
 
-// Makes tubes from each one's value, count and reserve.
-fn reserved_tubes(stock: [(u32, u16, u16)]) -> List<Tube> {
-  stock.map(((value, count, reserve)) => Tube { value, count, reserve })
-}
-
-// Returns just enough scratch, full of leftovers that would mislead a search that trusted them.
-fn scratch_for(owed: u32, tubes: [Tube]) -> List<Cost> {
-  List.filled(scratch_size(owed, tubes), Cost { coins: 0, reserve_coins: 0, points: -7 })
-}
+// Returns just enough scratch to pay `owed`.
+fn scratch_for(owed: u32, tubes: [Tube]) -> List<Cost> { used_scratch(scratch_size(owed, tubes)) }
 
 fn planned(owed: u32, tubes: [Tube]) -> List<u16> {
   var scratch = scratch_for(owed, tubes), drops = List.filled(tubes.size, u16(9))
@@ -73,58 +63,68 @@ test "a call that fails leaves nothing to drop" {
 }
 
 test "a reserve is left alone, even if that takes a fistful of nickels" {
-  expect planned(200, reserved_tubes([(100, 5, 5), (5, 60, 5)])) == [0, 40]
+  expect planned(200, tubes_of([(100, 5), (5, 60)], reserve: 5)) == [0, 40]
 }
 
 test "a tube can be taken right down to its reserve" {
-  expect planned(20, reserved_tubes([(10, 7, 5), (5, 5, 5)])) == [2, 0]
+  expect planned(20, tubes_of([(10, 7), (5, 5)], reserve: 5)) == [2, 0]
 }
 
 test "a reserve is used if there's no other way, and as little as possible" {
-  expect planned(30, reserved_tubes([(25, 80, 5), (10, 3, 5)])) == [0, 3]
-  expect planned(55, reserved_tubes([(25, 4, 5), (10, 80, 5), (5, 4, 5)])) == [1, 3, 0]
+  expect planned(30, tubes_of([(25, 80), (10, 3)], reserve: 5)) == [0, 3]
+  expect planned(55, tubes_of([(25, 4), (10, 80), (5, 4)], reserve: 5)) == [1, 3, 0]
 }
 
 test "once a reserve has to be used, it isn't spared at the price of a fistful" {
   // A dollar and 55 nickels would take just one coin out of a reserve.
-  tubes = reserved_tubes([(5, 70, 5), (10, 5, 5), (25, 5, 5), (100, 5, 5)])
+  tubes = tubes_of([(5, 70), (10, 5), (25, 5), (100, 5)], reserve: 5)
   expect planned(375, tubes) == [0, 0, 3, 3]
 }
 
 test "avoiding a fistful doesn't spend the last dime when two nickels would do" {
   // With 70 nickels, a dollar and 62 of them would take the fewest reserve coins.
-  tubes = reserved_tubes([(5, each(20, 70), 5), (10, 1, each(0, 5)), (100, 5, 5)])
+  tubes = [
+    Tube { value: 5, count: each(20, 70), reserve: 5 },
+    Tube { value: 10, count: 1, reserve: each(0, 5) },
+    Tube { value: 100, count: 5, reserve: 5 },
+  ]
   expect planned(410, tubes) == [2, 0, 4]
 }
 
 test "avoiding a fistful doesn't take a reserve dime when another tube has one to spare" {
-  tubes = reserved_tubes([(1, 250, 5), (10, 1, 5), (10, 6, 5), (100, 5, 5)])
+  tubes = tubes_of([(1, 250), (10, 1), (10, 6), (100, 5)], reserve: 5)
   expect planned(410, tubes) == [0, 0, 1, 4]
 }
 
 test "a fistful is more than 4.5 times the fewest coins that would do" {
   // Either way, the 100 has to come out of its reserve.
-  expect planned(108, reserved_tubes([(100, 1, 1), (8, 1, 1), (1, 60, 0)])) == [1, 0, 8]
-  expect planned(109, reserved_tubes([(100, 1, 1), (9, 1, 1), (1, 60, 0)])) == [1, 1, 0]
+  pennies = tubes_of([(1, 60)])
+  expect planned(108, tubes_of([(100, 1), (8, 1)], reserve: 1) + pennies) == [1, 0, 8]
+  expect planned(109, tubes_of([(100, 1), (9, 1)], reserve: 1) + pennies) == [1, 1, 0]
 }
 
 test "coins in a jammed tube don't make another payout look like a fistful" {
-  var tubes = reserved_tubes([(100, 9, 0), (10, 5, 5), (5, 23, 5)])
+  var tubes = tubes_of([(100, 9)]) + tubes_of([(10, 5), (5, 23)], reserve: 5)
   tubes[0].is_jammed = true
   expect planned(100, tubes) == [0, 1, 18]
 }
 
 test "a tube that's already under its reserve doesn't excuse a dip into another" {
-  expect planned(25, reserved_tubes([(25, 4, 4), (10, 1, 9), (5, 40, 4)])) == [0, 0, 5]
+  tubes = [
+    Tube { value: 25, count: 4, reserve: 4 },
+    Tube { value: 10, count: 1, reserve: 9 },
+    Tube { value: 5, count: 40, reserve: 4 },
+  ]
+  expect planned(25, tubes) == [0, 0, 5]
 }
 
 test "dimes give way to nickels once they're within ten of their reserve" {
-  expect planned(10, reserved_tubes([(10, 16, 5), (5, 60, 5)])) == [1, 0]
-  expect planned(10, reserved_tubes([(10, 15, 5), (5, 60, 5)])) == [0, 2]
+  expect planned(10, tubes_of([(10, 16), (5, 60)], reserve: 5)) == [1, 0]
+  expect planned(10, tubes_of([(10, 15), (5, 60)], reserve: 5)) == [0, 2]
 }
 
 test "a tube can become low partway through a payout" {
-  expect planned(40, reserved_tubes([(10, 17, 5), (5, 60, 5)])) == [2, 4]
+  expect planned(40, tubes_of([(10, 17), (5, 60)], reserve: 5)) == [2, 4]
 }
 
 test "a low tube is spared even if it has no reserve" {
@@ -137,12 +137,12 @@ test "a low tube isn't spared at the expense of another that's low" {
 }
 
 test "a dollar gives way to four quarters only when the dollars are nearly out" {
-  expect planned(100, reserved_tubes([(100, 9, 5), (25, 60, 5)])) == [1, 0]
-  expect planned(100, reserved_tubes([(100, 8, 5), (25, 60, 5)])) == [0, 4]
+  expect planned(100, tubes_of([(100, 9), (25, 60)], reserve: 5)) == [1, 0]
+  expect planned(100, tubes_of([(100, 8), (25, 60)], reserve: 5)) == [0, 4]
 }
 
 test "the last spare quarter is paid out rather than five nickels" {
-  expect planned(25, reserved_tubes([(25, 6, 5), (5, 60, 5)])) == [1, 0]
+  expect planned(25, tubes_of([(25, 6), (5, 60)], reserve: 5)) == [1, 0]
 }
 
 test "of two tubes of one coin, the fuller is used when the other is low" {
@@ -171,13 +171,13 @@ test "after a jam, the remainder comes from the other tubes" {
 }
 
 test "coins in a jammed tube don't stand in the way of using a reserve" {
-  var tubes = reserved_tubes([(10, 40, 5), (5, 2, 5)])
+  var tubes = tubes_of([(10, 40), (5, 2)], reserve: 5)
   tubes[0].is_jammed = true
   expect planned(10, tubes) == [0, 2]
 }
 
 test "before a sale, change counts as possible even if it needs a reserve" {
-  tubes = reserved_tubes([(25, 80, 5), (10, 3, 5)])
+  tubes = tubes_of([(25, 80), (10, 3)], reserve: 5)
   expect is_payable(30, tubes) and is_payable(0, tubes)
   expect not is_payable(15, tubes) and not is_payable(40, tubes)
 }
@@ -194,7 +194,7 @@ test "scratch is sized by the coins' common unit, whatever the stock" {
 }
 
 test "scratch that's sized once serves every smaller amount, as the tubes empty" {
-  var tubes = reserved_tubes([(5, 30, 4), (10, 30, 4), (25, 30, 4), (100, 5, 4)])
+  var tubes = tubes_of([(5, 30), (10, 30), (25, 30), (100, 5)], reserve: 4)
   var scratch = scratch_for(200, tubes), drops = List.filled(tubes.size, u16(0))
   for owed in reverse u32(0)..=200 {
     if not can_pay(owed, tubes, edit scratch) {
@@ -223,10 +223,6 @@ test "large coins need no more scratch than small ones" {
   expect planned(u32.max_value(), tubes) fails :no_exact_change
 }
 
-fn stocked(nickels: u16, dimes: u16, quarters: u16) -> List<Tube> {
-  tubes_of([(5, nickels), (10, dimes), (25, quarters)])
-}
-
 test "a plan that's within the limit, or has none, still spares a low tube" {
   expect limited(100, stocked(40, 40, 4), each(0, 10, 65_535)) == [0, 10, 0]
   expect limited(80, stocked(0, 40, 3), 8) == [0, 8, 0]
@@ -242,7 +238,7 @@ test "a plan that's over the limit stands if no payout is smaller" {
   expect limited(30, tubes, 2) == [0, 3, 0] and is_payable(30, tubes)
 
   // A 100, a 50 and two 5s would score fewer points, but that's no fewer coins.
-  low_tubes = reserved_tubes([(5, 16, 4), (20, 7, 4), (50, 4, 4), (100, 4, 4)])
+  low_tubes = tubes_of([(5, 16), (20, 7), (50, 4), (100, 4)], reserve: 4)
   expect planned(160, low_tubes) == [0, 3, 0, 1]
   expect limited(160, low_tubes, 3) == [0, 3, 0, 1]
 }
@@ -293,28 +289,29 @@ test "wrong room for drops is reported before scratch, of which owing nothing ne
 }
 
 test "a limit doesn't dip into a reserve that could be left alone" {
-  expect limited(100, reserved_tubes([(10, 40, 0), (25, 4, 4)]), 9) == [10, 0]
-  expect limited(200, reserved_tubes([(100, 5, 5), (5, 60, 5)]), 1) == [0, 40]
+  tubes = [Tube { value: 10, count: 40 }, Tube { value: 25, count: 4, reserve: 4 }]
+  expect limited(100, tubes, 9) == [10, 0]
+  expect limited(200, tubes_of([(100, 5), (5, 60)], reserve: 5), 1) == [0, 40]
 }
 
 test "a limit takes a low tube right down to its reserve" {
-  tubes = reserved_tubes([(10, 40, 5), (25, 7, 5), (100, 5, 5)])
+  tubes = tubes_of([(10, 40), (25, 7), (100, 5)], reserve: 5)
   expect limited(100, tubes, 0) == [10, 0, 0]
   expect limited(100, tubes, 9) == [5, 2, 0]
 }
 
 test "once a reserve has to be used, a limit may take more of it" {
-  tubes = reserved_tubes([(5, 15, 0), (25, 4, 4)])
+  tubes = [Tube { value: 5, count: 15 }, Tube { value: 25, count: 4, reserve: 4 }]
   expect limited(100, tubes, 0) == [15, 1]
   expect limited(100, tubes, 12) == [0, 4]
 }
 
 test "a limit doesn't trade a spare dime for a reserve dime from an earlier tube" {
-  expect limited(110, reserved_tubes([(10, 5, 5), (10, 6, 5), (100, 5, 5)]), 1) == [0, 1, 1]
+  expect limited(110, tubes_of([(10, 5), (10, 6), (100, 5)], reserve: 5), 1) == [0, 1, 1]
 }
 
 test "a smaller handful takes a spare dime before a reserve dime, and only then goes by order" {
-  var tubes = reserved_tubes([(5, 20, 4), (10, 4, 4), (10, 5, 4), (100, 4, 4)])
+  var tubes = tubes_of([(5, 20), (10, 4), (10, 5), (100, 4)], reserve: 4)
   expect limited(110, tubes, 2) == [0, 0, 1, 1]
   expect limited(110, tubes, 0) == [2, 0, 0, 1]
 
@@ -323,7 +320,7 @@ test "a smaller handful takes a spare dime before a reserve dime, and only then 
 }
 
 test "a smaller handful doesn't take a tube's last quarter when another has one to spare" {
-  tubes = reserved_tubes([(5, 5, 2), (10, 2, 2), (25, 1, 2), (25, 5, 2)])
+  tubes = tubes_of([(5, 5), (10, 2), (25, 1), (25, 5)], reserve: 2)
   expect limited(45, tubes, 3) == [0, 2, 0, 1]
 }
 
@@ -441,12 +438,12 @@ test "a plan agrees with the model when only the nickels are plentiful" {
 // Many small coins and a few dollars in reserve make for fistfuls. The tubes between them hold the
 // same coin, and are near their reserves.
 fn fistful_prone(first: Tube, second: Tube) -> List<Tube> {
-  reserved_tubes([
-    (2, 120, 5),
-    (10, first.count % 9, first.reserve % 6),
-    (10, second.count % 9, second.reserve % 6),
-    (100, 3, 5),
-  ])
+  [
+    Tube { value: 2, count: 120, reserve: 5 },
+    Tube { value: 10, count: first.count % 9, reserve: first.reserve % 6 },
+    Tube { value: 10, count: second.count % 9, reserve: second.reserve % 6 },
+    Tube { value: 100, count: 3, reserve: 5 },
+  ]
 }
 
 test "no reserve coin is paid while another tube has that coin to spare" (a: Tube, b: Tube) {
@@ -466,7 +463,7 @@ test "a plan agrees with the model when it has to avoid a fistful" (a: Tube, b: 
 // Every coin from these tubes but the nickels scores the same, so many small handfuls tie. Some
 // hold different coins, as 10 and 30 against two 20s.
 test "a plan agrees with the model when all but one tube is nearly out" (counts: [u8; 4]) {
-  var tubes = reserved_tubes([(5, 30, 2), (100, 2, 2)])
+  var tubes = tubes_of([(5, 30), (100, 2)], reserve: 2)
   for at, value in [u32(10), 10, 20, 30] {
     tubes.push(Tube { value, count: counts[at] % 6, reserve: 2 })
   }

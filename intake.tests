@@ -1,4 +1,5 @@
 import ./change
+import ./helpers { stocked, used_scratch }
 
 const nickel = Kind { value: 5, tube: 0 }
 const dime = Kind { value: 10, tube: 1 }
@@ -6,19 +7,6 @@ const quarter = Kind { value: 25, tube: 2 }
 const one_dollar = Kind { value: 100 }
 const five_dollars = Kind { value: 500 }
 const usual_kinds = [nickel, dime, quarter, one_dollar, five_dollars]
-
-fn stocked(nickels: u16, dimes: u16, quarters: u16, reserve: u16 = 0) -> List<Tube> {
-  [
-    Tube { value: 5, count: nickels, reserve },
-    Tube { value: 10, count: dimes, reserve },
-    Tube { value: 25, count: quarters, reserve },
-  ]
-}
-
-// Returns scratch that's full of leftovers, which would mislead a search that trusted them.
-fn used_scratch(size: Int) -> List<Cost> {
-  List.filled(size, Cost { coins: 0, reserve_coins: 0, points: -7 })
-}
 
 // The values of the kinds that are taken, and the prices that are assured.
 data Answers { taken: List<u32>, assured: List<u32> }
@@ -47,7 +35,7 @@ test "a well stocked machine takes everything" {
 }
 
 test "a note that couldn't be paid back is refused, whatever the reserves" {
-  expect ask(0, stocked(4, 4, 8, each(0, 10)), [125, 135])
+  expect ask(0, stocked(4, 4, 8, reserve: each(0, 10)), [125, 135])
     == Answers { taken: [5, 10, 25, 100], assured: [125, 135] }
 }
 
