@@ -344,7 +344,9 @@ fn exact_payouts(owed: Int, tubes: [Tube]) -> List<List<u16>> {
   payouts
 }
 
-fn model_cost(tubes: [Tube], drops: [u16]) -> (Int, Int) {
+data ModelCost { coins: Int, reserve_coins: Int, points: Int }
+
+fn model_cost(tubes: [Tube], drops: [u16]) -> ModelCost {
   var reserve_coins = 0, points = 0
   for at, tube in tubes {
     for dropped in 0..Int(drops[at]) {
@@ -354,36 +356,38 @@ fn model_cost(tubes: [Tube], drops: [u16]) -> (Int, Int) {
     }
   }
 
-  (reserve_coins, points)
+  ModelCost { coins: drops.sum(coins => Int(coins)), reserve_coins, points }
 }
-
-fn model_handful(drops: [u16]) -> Int { drops.sum(coins => Int(coins)) }
 
 // The payouts are listed in the order that breaks ties, and `min_by` takes the first.
 fn model_plan(tubes: [Tube], payouts: [List<u16>]) -> List<u16>? {
-  sparing = try payouts.min_by(payout => model_cost(tubes, payout))
-  fewest_coins = try payouts.map(payout => model_handful(payout)).min()
+  sparing = try payouts.min_by(payout => {
+    score = model_cost(tubes, payout)
+    (score.reserve_coins, score.points)
+  })
 
-  uses_a_reserve = model_cost(tubes, sparing).0 > 0
-  is_fistful = F64(model_handful(sparing)) > 4.5 * F64(fewest_coins)
-  if not (uses_a_reserve and is_fistful) { return sparing }
+  fewest_coins = try payouts.map(payout => model_cost(tubes, payout).coins).min()
+  of_sparing = model_cost(tubes, sparing)
+  is_fistful = F64(of_sparing.coins) > 4.5 * F64(fewest_coins)
+  if of_sparing.reserve_coins == 0 or not is_fistful { return sparing }
 
   payouts.min_by(payout => {
-    (reserve_coins, points) = model_cost(tubes, payout)
-    (points, reserve_coins)
+    score = model_cost(tubes, payout)
+    (score.points, score.reserve_coins)
   })
 }
 
 fn model_limited(tubes: [Tube], payouts: [List<u16>], limit: u16) -> List<u16>? {
   usual = try model_plan(tubes, payouts)
-  if limit == 0 or model_handful(usual) <= limit { return usual }
+  usual_coins = model_cost(tubes, usual).coins
+  if limit == 0 or usual_coins <= limit { return usual }
 
-  sparing = payouts.filter(payout => model_cost(tubes, payout).0 == 0)
+  sparing = payouts.filter(payout => model_cost(tubes, payout).reserve_coins == 0)
   allowed = if sparing.is_empty() { payouts } else { sparing[..] }
-  smaller = allowed.filter(payout => model_handful(payout) < model_handful(usual))
+  smaller = allowed.filter(payout => model_cost(tubes, payout).coins < usual_coins)
   smaller.min_by(payout => {
-    (reserve_coins, points) = model_cost(tubes, payout)
-    (model_handful(payout), points, reserve_coins)
+    score = model_cost(tubes, payout)
+    (score.coins, score.points, score.reserve_coins)
   }) else usual
 }
 
@@ -394,7 +398,7 @@ fn expect_a_best_payout(owed: u32, tubes: [Tube]) {
     expect planned(owed, tubes) == best
 
     // These are the limits on either side of the plan's size, and the tightest, and none.
-    coins = u16(model_handful(best))
+    coins = u16(model_cost(tubes, best).coins)
     for limit in [coins, max(coins, 1) - 1, 1, 0] {
       expect some(limited(owed, tubes, limit)) == model_limited(tubes, payouts, limit)
     }

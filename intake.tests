@@ -172,8 +172,8 @@ fn problem_with(
   none
 }
 
-// The model follows the ticket's words. It really adds each piece to its tube, and follows the
-// customer forwards, a cent at a time.
+// The model follows "Taking money" in README.md. It really adds each piece to its tube, and follows
+// the customer forwards, a piece at a time.
 
 fn payable_amounts(tubes: [Tube]) -> Set<Int> {
   var amounts = Set.of([0])
