@@ -2,6 +2,7 @@
 
 part of intake
 
+// Whether `payable` can answer for every amount up to `most`.
 spec fn knows(payable: Payable, most: Int, tubes: [Tube]) -> Bool {
   search.is_found(payable.unit, payable.row, most, tubes)
 }
@@ -111,6 +112,7 @@ proof fn by_first_piece(due: Int, tubes: [Tube], kinds: [Kind], takes: [Bool]) {
   }
 }
 
+// If every way has change, so do those that start with this piece.
 proof fn starts_with(piece: u32, due: Int, tubes: [Tube], kinds: [Kind], takes: [Bool]) {
   require due > 0, intake_rules.is_taken(piece, kinds, takes)
   require every_way_has_change(due, tubes, kinds, takes)
@@ -130,6 +132,7 @@ proof fn starts_with(piece: u32, due: Int, tubes: [Tube], kinds: [Kind], takes: 
   }
 }
 
+// A way has change if all those that start with its first piece do.
 proof fn goes_on(way: Way, due: Int, tubes: [Tube], kinds: [Kind], takes: [Bool]) {
   require just_covers(way, due, kinds, takes)
   require has_change_after(way.pieces[0], due, tubes, kinds, takes)

@@ -119,6 +119,7 @@ pub proof fn misses_nothing(goal: Goal, tubes: [Tube], drops: [u16], count: Int,
   }
 }
 
+// `up_to` does at least as well as giving the tube any one share, with the rest from the others.
 proof fn tries_each_share(
   goal: Goal,
   others: [Tube],

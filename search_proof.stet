@@ -2,6 +2,7 @@
 
 part of search
 
+// The search misses nothing: given any payout that its goal allows, it finds one that's as cheap.
 pub proof fn no_payout_is_cheaper(goal: Goal, owed: u32, tubes: [Tube], drops: [u16]) {
   require rules.is_candidate(goal, owed, tubes, drops)
   claim lowest_score(goal, owed, tubes) is some(found)
@@ -60,6 +61,7 @@ proof fn one_more_tube(tubes: [Tube], before: [u16], drops: [u16], at: Int) {
   }
 }
 
+// A handful is worth no more than as many of the largest coin.
 proof fn no_coin_pays_more(tubes: [Tube], drops: [u16], count: Int, largest: Int) {
   require drops.size == tubes.size, 0 <= count <= tubes.size
   require every tube in tubes { tube.value <= largest }
@@ -90,6 +92,7 @@ spec fn leads_to_cost(
     and lowest.is_stored(choice.cost, lowest.adding(of_rest, tube, choice.coins), amount)
 }
 
+// Whether an entry of the row is the lowest cost at which the tubes can pay `amount` units.
 spec fn is_lowest(goal: Goal, entry: Cost, tubes: [Tube], unit: Unit, amount: Int) -> Bool {
   lowest.is_stored(entry, lowest.of(goal, tubes, unit, amount), amount)
 }
