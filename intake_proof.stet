@@ -20,13 +20,13 @@ proof fn one_more_coin(owed: Int, tubes: [Tube], kind: Kind) {
     prove every drops: List<u16> {
       if rules.is_exact_payout(owed, tubes, drops) { can_be_paid(owed, stock) }
     } by {
-      with_share(owed, tubes, stock, drops, at, drops[at])
+      payout_carries_over(owed, tubes, stock, drops, at, drops[at])
     }
 
     prove every drops: List<u16> {
       if rules.is_exact_payout(owed - kind.value, tubes, drops) { can_be_paid(owed, stock) }
     } by {
-      with_share(owed - kind.value, tubes, stock, drops, at, u16(drops[at] + 1))
+      payout_carries_over(owed - kind.value, tubes, stock, drops, at, u16(drops[at] + 1))
     }
 
     prove every drops: List<u16> {
@@ -34,13 +34,13 @@ proof fn one_more_coin(owed: Int, tubes: [Tube], kind: Kind) {
         can_be_paid(owed, tubes) or can_be_paid(owed - kind.value, tubes)
       }
     } by {
-      with_share(owed, stock, tubes, drops, at, u16(max(drops[at] - 1, 0)))
+      payout_carries_over(owed, stock, tubes, drops, at, u16(max(drops[at] - 1, 0)))
     }
   }
 }
 
 // A payout still works if only one tube differs, and that gives a share that it can.
-proof fn with_share(
+proof fn payout_carries_over(
   owed: Int,
   tubes: [Tube],
   others: [Tube],
@@ -53,24 +53,7 @@ proof fn with_share(
   require others[at].value == tubes[at].value, rules.can_drop(others[at], coins)
   claim can_be_paid(owed + (coins - drops[at]) * tubes[at].value, others)
 
-  paid_with_share(tubes, others, drops, at, coins, tubes.size)
-}
-
-proof fn paid_with_share(
-  tubes: [Tube],
-  others: [Tube],
-  drops: [u16],
-  at: Int,
-  coins: u16,
-  count: Int,
-) {
-  require drops.size == tubes.size, others.size == tubes.size, 0 <= at < tubes.size
-  require 0 <= count <= tubes.size, every i in 0..tubes.size { others[i].value == tubes[i].value }
-  claim rules.paid(others, drops.with_item_at(at, coins), 0, count)
-    == rules.paid(tubes, drops, 0, count)
-      + if at < count { (coins - drops[at]) * tubes[at].value } else { 0 }
-
-  if count > 0 { paid_with_share(tubes, others, drops, at, coins, count - 1) }
+  rules.paid_with_share(tubes, others, drops, at, coins, tubes.size)
 }
 
 // Whether every way to cover `due` that starts with this piece has change.

@@ -90,41 +90,51 @@ proof fn waste_is_not_best(
   require wastes_reserve(tubes, drops, from, twin)
   claim not is_best(goal, owed, tubes, drops)
 
-  fewer = with_share(drops, from, drops[from] - 1)
-  moved = with_share(fewer, twin, drops[twin] + 1)
-  one_share_differs(tubes, drops, fewer, from, tubes.size)
-  one_share_differs(tubes, fewer, moved, twin, tubes.size)
+  fewer = drops.with_item_at(from, drops[from] - 1)
+  moved = fewer.with_item_at(twin, drops[twin] + 1)
+  paid_with_share(tubes, tubes, drops, from, fewer[from], tubes.size)
+  paid_with_share(tubes, tubes, fewer, twin, moved[twin], tubes.size)
+  score_with_share(tubes, drops, from, fewer[from], tubes.size)
+  score_with_share(tubes, fewer, twin, moved[twin], tubes.size)
 
   // So `moved` is a candidate too, and a better one.
   prove is_candidate(goal, owed, tubes, moved) and not is_as_good(goal, tubes, drops, moved)
 }
 
-spec fn with_share(drops: [u16], at: Int, coins: u16) -> List<u16> {
-  require 0 <= at < drops.size
+// Changing one tube's share to `coins` changes the amount paid by what the difference is worth. The
+// new payout may come from `others`, which are tubes of the same values with any stock.
+pub proof fn paid_with_share(
+  tubes: [Tube],
+  others: [Tube],
+  drops: [u16],
+  at: Int,
+  coins: u16,
+  count: Int,
+) {
+  require drops.size == tubes.size, others.size == tubes.size, 0 <= at < tubes.size
+  require 0 <= count <= tubes.size, every i in 0..tubes.size { others[i].value == tubes[i].value }
+  claim paid(others, drops.with_item_at(at, coins), 0, count)
+    == paid(tubes, drops, 0, count)
+      + if at < count { (coins - drops[at]) * tubes[at].value } else { 0 }
 
-  var changed = copy drops
-  changed[at] = coins
-  changed
+  if count > 0 { paid_with_share(tubes, others, drops, at, coins, count - 1) }
 }
 
-// If two payouts differ in just one tube's share, their totals differ by as much as those shares
-// do.
-proof fn one_share_differs(tubes: [Tube], a: [u16], b: [u16], at: Int, count: Int) {
-  require a.size == tubes.size, b.size == tubes.size, 0 <= at < tubes.size, 0 <= count <= tubes.size
-  require every i in 0..tubes.size { i == at or a[i] == b[i] }
+// Changing one tube's share to `coins` changes just that tube's part of the score.
+proof fn score_with_share(tubes: [Tube], drops: [u16], at: Int, coins: u16, count: Int) {
+  require drops.size == tubes.size, 0 <= at < tubes.size, 0 <= count <= tubes.size
 
   spec tube = tubes[at]
-  spec of_a = score(tubes, a, 0, count)
-  spec of_b = score(tubes, b, 0, count)
+  spec before = score(tubes, drops, 0, count)
+  spec after = score(tubes, drops.with_item_at(at, coins), 0, count)
   claim if at < count {
-    paid(tubes, a, 0, count) - a[at] * tube.value == paid(tubes, b, 0, count) - b[at] * tube.value
-      and of_a.coins - a[at] == of_b.coins - b[at]
-      and of_a.points - points_from(tube, a[at]) == of_b.points - points_from(tube, b[at])
-      and of_a.reserve_coins - reserve_coins_from(tube, a[at])
-        == of_b.reserve_coins - reserve_coins_from(tube, b[at])
+    after.coins - coins == before.coins - drops[at]
+      and after.points - points_from(tube, coins) == before.points - points_from(tube, drops[at])
+      and after.reserve_coins - reserve_coins_from(tube, coins)
+        == before.reserve_coins - reserve_coins_from(tube, drops[at])
   } else {
-    paid(tubes, a, 0, count) == paid(tubes, b, 0, count) and of_a == of_b
+    after == before
   }
 
-  if count > 0 { one_share_differs(tubes, a, b, at, count - 1) }
+  if count > 0 { score_with_share(tubes, drops, at, coins, count - 1) }
 }
