@@ -59,11 +59,13 @@ export fn scratch_size(owed: u32, tubes: [Tube]) -> Int {
 export fn can_pay(owed: u32, tubes: [Tube], edit scratch: [Cost]) -> Bool fails Problem {
   claim never allocates
 
-  // **A straight answer.** `plan` makes the same claim.
+  // **A straight answer.** `plan` goes by the same test.
   claim if scratch.size >= scratch_size(owed, tubes) {
-    succeeds and result == search.is_payable(owed, tubes)
+    succeeds and result == rules.can_be_paid(owed, tubes)
   } else {
     fails :scratch_too_small
+  } by {
+    search.payable_means_paid(owed, tubes)
   }
 
   if scratch.size < scratch_size(owed, tubes) { fail :scratch_too_small }
@@ -153,16 +155,18 @@ export fn plan(owed: u32, tubes: [Tube], edit scratch: [Cost], edit drops: [u16]
       })
   }
 
-  // Each failure has just the one cause.
-  claim (fails :wrong_drops_size) == (drops.size != tubes.size)
-  claim if has_room {
-    succeeds or fails :no_exact_change
+  // **A straight answer.** `can_pay` goes by the same test, and each failure has just one cause.
+  claim if drops.size != tubes.size {
+    fails :wrong_drops_size
+  } else if not has_room {
+    fails :scratch_too_small
+  } else if rules.can_be_paid(owed, tubes) {
+    succeeds
   } else {
-    fails :wrong_drops_size or fails :scratch_too_small
+    fails :no_exact_change
+  } by {
+    search.payable_means_paid(owed, tubes)
   }
-
-  // **A straight answer.** `can_pay` makes the same claim.
-  claim if has_room { succeeds == search.is_payable(owed, tubes) }
 
   // Firmware that overlooks a failure mustn't pay out the previous customer's change.
   drops.fill(0)
@@ -225,7 +229,7 @@ export fn plan_with_limit(
     fails :wrong_drops_size
   } else if not has_room {
     fails :scratch_too_small
-  } else if search.is_payable(owed, tubes) {
+  } else if rules.can_be_paid(owed, tubes) {
     succeeds
   } else {
     fails :no_exact_change

@@ -26,11 +26,6 @@ pub spec fn lowest_score(goal: Goal, owed: u32, tubes: [Tube]) -> rules.Score? {
   if owed % unit == 0 { lowest.of(goal, tubes, unit, owed / unit) } else { none }
 }
 
-// Any goal that may use a reserve would give the same answer.
-pub spec fn is_payable(owed: u32, tubes: [Tube]) -> Bool {
-  lowest_score(:fewest_reserve_coins, owed, tubes) is not none
-}
-
 // Returns the cost of the cheapest payout of `owed`, or `unpayable` if there's no payout.
 pub fn lowest_cost(goal: Goal, owed: u32, tubes: [Tube], edit row: [Cost]) -> Cost {
   proved require row.size >= row_size(owed, tubes)

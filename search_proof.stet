@@ -12,11 +12,13 @@ pub proof fn no_payout_is_cheaper(goal: Goal, owed: u32, tubes: [Tube], drops: [
   lowest.misses_nothing(goal, tubes, drops, tubes.size, unit)
 }
 
-// The search finds an amount payable exactly when there's a payout.
+// The search finds an amount payable exactly when there's a payout. Any goal that may use a reserve
+// would give the same answer.
 pub proof fn payable_means_paid(owed: u32, tubes: [Tube]) {
-  claim is_payable(owed, tubes) == rules.can_be_paid(owed, tubes)
+  spec is_payable = lowest_score(:fewest_reserve_coins, owed, tubes) is not none
+  claim is_payable == rules.can_be_paid(owed, tubes)
 
-  if is_payable(owed, tubes) {
+  if is_payable {
     prove rules.is_exact_payout(owed, tubes, cheapest_payout(:fewest_reserve_coins, owed, tubes))
   } else {
     prove every drops: List<u16> {
