@@ -168,31 +168,7 @@ export fn plan(owed: u32, tubes: [Tube], edit scratch: [Cost], edit drops: [u16]
     search.payable_means_paid(owed, tubes)
   }
 
-  // Firmware that overlooks a failure mustn't pay out the previous customer's change.
-  drops.fill(0)
-  if drops.size != tubes.size { fail :wrong_drops_size }
-
-  if scratch.size < scratch_size(owed, tubes) { fail :scratch_too_small }
-
-  sparing = search.lowest_cost(:fewest_reserve_coins, owed, tubes, edit scratch)
-  if sparing == unpayable { fail :no_exact_change }
-  coins = search.write_cheapest(:fewest_reserve_coins, owed, tubes, edit scratch, edit drops)
-
-  // Leaving every reserve alone is worth any number of coins, but using less of one isn't.
-  if sparing.reserve_coins == 0 { return }
-  proof rules.no_reserve_coins(tubes, drops)
-
-  // This settles most handfuls without a second search.
-  if not cost.is_fistful(coins, search.coins_at_least(owed, tubes)) { return }
-
-  smallest = search.lowest_cost(:fewest_coins, owed, tubes, edit scratch)
-  if cost.is_fistful(coins, smallest.coins) {
-    proof search.smallest_is_payable(owed, tubes)
-
-    // The plan that's being passed over shows that this search will find a payout too.
-    proof search.no_payout_is_cheaper(:fewest_points, owed, tubes, drops)
-    _ = search.write_cheapest(:fewest_points, owed, tubes, edit scratch, edit drops)
-  }
+  _ = write_usual_plan(owed, tubes, edit scratch, edit drops)
 }
 
 // Plans as `plan` does, but tries harder for a small handful if that plan has more than `limit`
@@ -240,6 +216,8 @@ export fn plan_with_limit(
     if has_room and rules.is_exact_payout(owed, tubes, other) {
       succeeds and if rules.spares_reserves(tubes, other) { rules.spares_reserves(tubes, drops) }
     }
+  } by {
+    rules.no_reserve_coins(tubes, other)
   }
 
   // **Reserves,** between tubes of the same coin.
@@ -265,24 +243,12 @@ export fn plan_with_limit(
     rules.every_coin_counts(tubes, other, tubes.size)
   }
 
-  plan(owed, tubes, edit scratch, edit drops)
-  if limit == 0 { return }
+  handful = write_usual_plan(owed, tubes, edit scratch, edit drops)
+  if limit == 0 or handful.coins <= limit { return }
 
-  proof rules.coins_are_at_most_paid(tubes, drops, tubes.size)
-  var coins = 0, uses_a_reserve = false
-  for at, tube in tubes {
-    invariant coins == drops[..at].sum()
-    invariant uses_a_reserve == any i in 0..at { drops[i] > tubes[i].spare() }
-
-    coins += drops[at]
-    if drops[at] > tube.spare() { uses_a_reserve = true }
-  }
-
-  if coins <= limit { return }
-
-  // `plan` uses a reserve only if every payout does. Otherwise the reserves outrank the limit.
-  goal: Goal = if uses_a_reserve { :fewest_coins } else { :fewest_coins_above_reserves }
-  if search.lowest_cost(goal, owed, tubes, edit scratch).coins < coins {
+  // That plan uses a reserve only if every payout does. Otherwise the reserves outrank the limit.
+  goal: Goal = if handful.uses_a_reserve { :fewest_coins } else { :fewest_coins_above_reserves }
+  if search.lowest_cost(goal, owed, tubes, edit scratch).coins < handful.coins {
     _ = search.write_cheapest(goal, owed, tubes, edit scratch, edit drops)
     proof rules.every_coin_counts(tubes, drops, tubes.size)
   }
@@ -375,4 +341,38 @@ export fn what_to_take(
   if scratch.size < needed { fail :scratch_too_small }
 
   intake.decide(credit, tubes, prices, kinds, edit scratch, edit takes, edit assured)
+}
+
+// What a handful limit needs to know about a plan.
+data Handful { coins: Size, uses_a_reserve: Bool }
+
+// Does the work of `plan`, whose claims describe it, and returns what it found out about the plan.
+fn write_usual_plan(owed: u32, tubes: [Tube], edit scratch: [Cost], edit drops: [u16]) -> Handful
+    fails Problem {
+  // Firmware that overlooks a failure mustn't pay out the previous customer's change.
+  drops.fill(0)
+  if drops.size != tubes.size { fail :wrong_drops_size }
+
+  if scratch.size < scratch_size(owed, tubes) { fail :scratch_too_small }
+
+  sparing = search.lowest_cost(:fewest_reserve_coins, owed, tubes, edit scratch)
+  if sparing == unpayable { fail :no_exact_change }
+  coins = search.write_cheapest(:fewest_reserve_coins, owed, tubes, edit scratch, edit drops)
+  handful = Handful { coins, uses_a_reserve: sparing.reserve_coins > 0 }
+  proof rules.no_reserve_coins(tubes, drops)
+
+  // Leaving every reserve alone is worth any number of coins, but using less of one isn't.
+  if not handful.uses_a_reserve { return handful }
+
+  // This settles most handfuls without a second search.
+  if not cost.is_fistful(coins, search.coins_at_least(owed, tubes)) { return handful }
+
+  smallest = search.lowest_cost(:fewest_coins, owed, tubes, edit scratch)
+  if not cost.is_fistful(coins, smallest.coins) { return handful }
+  proof search.smallest_is_payable(owed, tubes)
+
+  // The plan that's being passed over shows that this search will find a payout too.
+  proof search.no_payout_is_cheaper(:fewest_points, owed, tubes, drops)
+  fewer = search.write_cheapest(:fewest_points, owed, tubes, edit scratch, edit drops)
+  Handful { ..handful, coins: fewer }
 }

@@ -27,15 +27,6 @@ pub proof fn every_coin_counts(tubes: [Tube], drops: [u16], count: Int) {
   if count > 0 { every_coin_counts(tubes, drops, count - 1) }
 }
 
-// A payout has no more coins than its amount, so counting them can't overflow.
-pub proof fn coins_are_at_most_paid(tubes: [Tube], drops: [u16], count: Int) {
-  require drops.size == tubes.size, 0 <= count <= tubes.size
-  require every at, tube in tubes { can_drop(tube, drops[at]) }
-  claim drops[..count].sum() <= paid(tubes, drops, 0, count)
-
-  if count > 0 { coins_are_at_most_paid(tubes, drops, count - 1) }
-}
-
 // A payout that's gentler on some low tube, and no harder on any, saves at least 3 points, apart
 // from the 2 that every coin scores. So it still wins with one more coin.
 pub proof fn gentler_scores_less(tubes: [Tube], gentle: [u16], other: [u16], count: Int) {
