@@ -3,7 +3,7 @@
 
 part intake_proof
 
-import ./cost { Cost, free, unpayable }
+import ./cost { Cost }
 import ./intake_rules { Way, every_way_has_change, just_covers, should_assure, should_take }
 import ./kind { Kind }
 import ./rules { can_be_paid }
@@ -11,7 +11,7 @@ import ./search { Payable }
 import ./tube { Tube, Unit }
 
 // Returns how much scratch `decide` needs, at any credit that taking pieces can lead to. That's a
-// row for the search, and then one for `always_has_change`.
+// row for the search, and then the verdicts of `always_has_change`.
 pub fn scratch_size(prices: [u32], kinds: [Kind], tubes: [Tube]) -> Size {
   search.row_size(most_credit(prices, kinds), tubes) + steps_in(highest_price(prices), kinds)
 }
@@ -61,7 +61,7 @@ fn answer(
   kinds: [Kind],
   unit: Unit,
   searched: [Cost],
-  edit spare: [Cost],
+  edit verdicts: [Cost],
   edit takes: [Bool],
   edit assured: [Bool],
 ) {
@@ -69,7 +69,7 @@ fn answer(
   proved require every kind in kinds { kind.value > 0 and kind.is_routed_rightly(tubes) }
   proved require search.is_found(unit, searched, most_next_credit(credit, prices, kinds), tubes)
   proved require credit >= highest_price(prices)
-    or spare.size >= steps_in(highest_price(prices), kinds)
+    or verdicts.size >= steps_in(highest_price(prices), kinds)
   claim every at, kind in kinds { takes[at] == should_take(credit, tubes, prices, kind) }
   claim every at, price in prices {
     assured[at] == should_assure(price - credit, tubes, kinds, takes)
@@ -83,7 +83,7 @@ fn answer(
       payable.has(credit - price, tubes)
     } else {
       takes.has(true)
-        and always_has_change(price - credit, tubes, kinds, takes, payable, edit spare)
+        and always_has_change(price - credit, tubes, kinds, takes, payable, edit verdicts)
     }
   }
 }
@@ -113,19 +113,24 @@ fn can_pay_after(owed: u32, tubes: [Tube], kind: Kind, payable: Payable) -> Bool
     or (kind.adds_to_stock(tubes) and owed >= kind.value and payable.has(owed - kind.value, tubes))
 }
 
+// The only memory that the library has is the caller's scratch, whose entries are costs. So
+// `always_has_change` stores each yes or no as a cost. Any two that differ would do.
+const stored_yes = cost.free
+const stored_no = cost.unpayable
+
 // Returns whether every way to cover `due` ends in change that can be paid. It works back through
-// each sum that could be inserted on the way, and marks `row[step]` as `free` if that holds from
-// `step` units on.
+// each sum that could be inserted on the way, and keeps in `verdicts[step]` whether that holds once
+// `step` units are in.
 fn always_has_change(
   due: u32,
   tubes: [Tube],
   kinds: [Kind],
   takes: [Bool],
   payable: Payable,
-  edit row: [Cost],
+  edit verdicts: [Cost],
 ) -> Bool {
   require due > 0, takes.size == kinds.size
-  proved require row.size >= steps_in(due, kinds)
+  proved require verdicts.size >= steps_in(due, kinds)
   proved require every at, kind in kinds {
     kind.value > 0 and if takes[at] { knows(payable, kind.value, tubes) }
   }
@@ -136,7 +141,7 @@ fn always_has_change(
   steps = steps_in(due, kinds)
   for step in reverse 0..steps {
     invariant every s in step..steps {
-      (row[s] == free) == every_way_has_change(due - s * unit, tubes, kinds, takes)
+      (verdicts[s] == stored_yes) == every_way_has_change(due - s * unit, tubes, kinds, takes)
     }
 
     left = u32(due - step * unit)
@@ -150,17 +155,17 @@ fn always_has_change(
       has_change_next = if kind.value >= left {
         payable.has(kind.value - left, tubes)
       } else {
-        row[step + kind.value / unit] == free
+        verdicts[step + kind.value / unit] == stored_yes
       }
 
       if not has_change_next { has_change = false }
     }
 
     proof by_first_piece(left, tubes, kinds, takes)
-    row[step] = if has_change { free } else { unpayable }
+    verdicts[step] = if has_change { stored_yes } else { stored_no }
   }
 
-  row[0] == free
+  verdicts[0] == stored_yes
 }
 
 // Returns how many multiples of the kinds' unit are below `due`, counting 0.

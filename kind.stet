@@ -5,9 +5,7 @@ import ./tube { Tube }
 pub data Kind {
   // What one coin or note is worth, in the same unit as the prices.
   value: u32,
-  // The position of the tube that it would drop into just now, or none for the cash box. C could
-  // pass a variant with a bad tag, so a call that took one could trap, and would get no stack
-  // bound.
+  // The position of the tube that it would drop into just now, or none for the cash box.
   tube: u32? = none,
 }
 
