@@ -37,55 +37,20 @@ pub fn decide(
   }
 
   most = most_next_credit(credit, prices, kinds)
-  split = search.row_size(most, tubes)
-  unit = search.find_payable(most, tubes, edit scratch[..split])
+  scratch.edit_split(search.row_size(most, tubes), (edit row, edit verdicts) => {
+    unit = search.find_payable(most, tubes, edit row)
+    payable = Payable { unit, row }
+    for at, kind in kinds { takes[at] = may_take(credit, tubes, prices, kind, payable) }
 
-  answer(
-    credit,
-    tubes,
-    prices,
-    kinds,
-    unit,
-    scratch[..split],
-    edit scratch[split..],
-    edit takes,
-    edit assured,
-  )
-}
-
-// Reads the answers from the row that the search has filled.
-fn answer(
-  credit: u32,
-  tubes: [Tube],
-  prices: [u32],
-  kinds: [Kind],
-  unit: Unit,
-  searched: [Cost],
-  edit verdicts: [Cost],
-  edit takes: [Bool],
-  edit assured: [Bool],
-) {
-  require takes.size == kinds.size, assured.size == prices.size
-  proved require every kind in kinds { kind.value > 0 and kind.is_routed_rightly(tubes) }
-  proved require search.is_found(unit, searched, most_next_credit(credit, prices, kinds), tubes)
-  proved require credit >= highest_price(prices)
-    or verdicts.size >= steps_in(highest_price(prices), kinds)
-  claim every at, kind in kinds { takes[at] == should_take(credit, tubes, prices, kind) }
-  claim every at, price in prices {
-    assured[at] == should_assure(price - credit, tubes, kinds, takes)
-  }
-
-  payable = Payable { unit, row: searched }
-  for at, kind in kinds { takes[at] = may_take(credit, tubes, prices, kind, payable) }
-
-  for at, price in prices {
-    assured[at] = if credit >= price {
-      payable.has(credit - price, tubes)
-    } else {
-      takes.has(true)
-        and always_has_change(price - credit, tubes, kinds, takes, payable, edit verdicts)
+    for at, price in prices {
+      assured[at] = if credit >= price {
+        payable.has(credit - price, tubes)
+      } else {
+        takes.has(true)
+          and always_has_change(price - credit, tubes, kinds, takes, payable, edit verdicts)
+      }
     }
-  }
+  })
 }
 
 fn may_take(credit: u32, tubes: [Tube], prices: [u32], kind: Kind, payable: Payable) -> Bool {
