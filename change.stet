@@ -17,7 +17,8 @@ import ./intake_rules
 import ./kind { Kind }
 import ./rules
 import ./search
-import ./tube { Tube, Unit }
+import ./tube { Tube }
+import ./unit { Unit, common_unit }
 
 // In C, a failure of `can_pay` shares a byte with its answer. So its only one, `scratch_too_small`,
 // has to come first: that makes it 0, which firmware that overlooks the failure reads as a no.

@@ -64,7 +64,7 @@ pub proof fn intake_scratch_is_sized_once(
   highest = intake.highest_price(prices)
   scratch_is_sized_once(most, fitted_tubes, owed, tubes)
   scratch_is_sized_once(most, fitted_tubes, intake.most_credit(prices, kinds), tubes)
-  intake.steps_are_at_most(highest, kinds, highest, intake.common_unit(fitted_kinds))
+  intake.steps_are_at_most(highest, kinds, highest, common_unit(fitted_kinds))
 }
 
 // **Assured change.** However a customer covers a price that was assured, with the kinds that were

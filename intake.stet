@@ -8,7 +8,8 @@ import ./intake_rules { Way, every_way_has_change, just_covers, should_assure, s
 import ./kind { Kind }
 import ./rules { can_be_paid }
 import ./search { Payable }
-import ./tube { Tube, Unit }
+import ./tube { Tube }
+import ./unit { Unit, common_unit }
 
 // Returns how much scratch `decide` needs, at any credit that taking pieces can lead to. That's a
 // row for the search, and then the verdicts of `always_has_change`.
@@ -133,29 +134,9 @@ fn always_has_change(
   verdicts[0] == stored_yes
 }
 
-// Returns how many multiples of the kinds' unit are below `due`, counting 0.
+// Returns how many multiples of the kinds' unit are below `due`, counting 0. The tubes' unit
+// wouldn't do, since a piece that's no multiple of it can be taken if it rounds off the credit.
 pub fn steps_in(due: u32, kinds: [Kind]) -> Size { Int(due).ceil_div(common_unit(kinds)) }
-
-// Returns the largest amount that divides every kind's value. The tubes' unit wouldn't do, since a
-// piece that's no multiple of it can be taken if it rounds off the credit.
-pub fn common_unit(kinds: [Kind]) -> Unit {
-  claim intake_rules.is_common_unit(result, kinds)
-  claim every unit: Unit {
-    if intake_rules.is_common_unit(unit, kinds) { unit <= result }
-  }
-
-  var divisor: u32 = 0
-  for at, kind in kinds {
-    invariant every i in 0..at { search.divides(divisor, kinds[i].value) }
-    invariant every unit: Unit {
-      if intake_rules.is_common_unit(unit, kinds) { divisor % unit == 0 }
-    }
-
-    divisor = u32(Int(divisor).gcd(kind.value))
-  }
-
-  if divisor == 0 { u32.max_value() } else { divisor }
-}
 
 // No piece is taken once the highest price is covered, so the credit can't get above this.
 pub fn most_credit(prices: [u32], kinds: [Kind]) -> u32 {

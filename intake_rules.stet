@@ -3,7 +3,8 @@
 
 import ./kind { Kind }
 import ./rules { can_be_paid }
-import ./tube { Tube, Unit }
+import ./tube { Tube }
+import ./unit { Unit }
 
 // Whether a piece of this kind should be taken.
 pub spec fn should_take(credit: Int, tubes: [Tube], prices: [u32], kind: Kind) -> Bool {

@@ -1,12 +1,17 @@
 // What the firmware knows about a kind of money that a customer might insert.
 
 import ./tube { Tube }
+import ./unit { Money }
 
 pub data Kind {
   // What one coin or note is worth, in the same unit as the prices.
   value: u32,
   // The position of the tube that it would drop into just now, or none for the cash box.
   tube: u32? = none,
+}
+
+pub Kind is Money {
+  fn worth(self) -> u32 { @value }
 }
 
 // Returns whether this kind goes to the cash box, or to a tube that's there and holds its value.

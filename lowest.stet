@@ -3,7 +3,8 @@
 
 import ./cost { Cost, Goal, unpayable }
 import ./rules { Score, is_at_most }
-import ./tube { Tube, Unit }
+import ./tube { Tube }
+import ./unit { Unit }
 
 // The lowest score at which the tubes can pay `amount` units, or none if they can't.
 pub spec fn of(goal: Goal, tubes: [Tube], unit: Unit, amount: Int) -> Score? {

@@ -4,7 +4,8 @@
 part rules_proof
 
 import ./cost { Goal }
-import ./tube { Tube, Unit }
+import ./tube { Tube }
+import ./unit { Unit }
 
 // Whether `drops` pays exactly `owed`, from coins that are really there.
 pub spec fn is_exact_payout(owed: Int, tubes: [Tube], drops: [u16]) -> Bool {

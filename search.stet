@@ -9,7 +9,8 @@ part search_proof
 import ./cost { Cost, Goal, free, unpayable }
 import ./lowest
 import ./rules
-import ./tube { Tube, Unit }
+import ./tube { Tube }
+import ./unit { Unit, common_unit }
 
 // How many coins to take from one tube, and the cost of the whole payout if we do.
 data Choice { coins: u16, cost: Cost }
@@ -17,7 +18,8 @@ data Choice { coins: u16, cost: Cost }
 // Which amounts some tubes can pay, once `find_payable` has filled the row.
 pub data Payable { unit: Unit, row: [Cost] }
 
-// Returns how many costs the row needs, in order to search for a payout of `owed`.
+// Returns how many costs the row needs, in order to search for a payout of `owed`. Empty and jammed
+// tubes count toward the unit too, so that this doesn't depend on the stock.
 pub fn row_size(owed: u32, tubes: [Tube]) -> Size { Int(owed / common_unit(tubes)) + 1 }
 
 // The score of the cheapest payout of `owed`, or none if there's no payout.
@@ -146,28 +148,6 @@ fn largest_coin(tubes: [Tube]) -> Unit {
   }
 
   largest
-}
-
-// Returns the largest amount that divides every coin's value. Empty and jammed tubes count too, so
-// that the size of the row doesn't depend on the stock.
-fn common_unit(tubes: [Tube]) -> Unit {
-  claim rules.is_common_unit(result, tubes)
-  claim every unit: Unit {
-    if rules.is_common_unit(unit, tubes) { unit <= result }
-  }
-
-  var divisor: u32 = 0
-  for at, tube in tubes {
-    invariant every i in 0..at { divides(divisor, tubes[i].value) }
-    invariant every unit: Unit {
-      if rules.is_common_unit(unit, tubes) { divisor % unit == 0 }
-    }
-
-    divisor = u32(Int(divisor).gcd(tube.value))
-  }
-
-  // With no tubes any unit will do, and the largest needs the least scratch.
-  if divisor == 0 { u32.max_value() } else { divisor }
 }
 
 // Sets each `row[amount]` to the lowest cost at which these tubes can pay that many units.

@@ -72,10 +72,6 @@ proof fn no_coin_pays_more(tubes: [Tube], drops: [u16], count: Int, largest: Int
   if count > 0 { no_coin_pays_more(tubes, drops, count - 1, largest) }
 }
 
-pub spec fn divides(divisor: Int, number: Int) -> Bool {
-  if divisor == 0 { number == 0 } else { number % divisor == 0 }
-}
-
 // Whether the chosen coins, and the cheapest payout of the rest, make up the choice's cost.
 spec fn leads_to_cost(
   goal: Goal,

@@ -1,5 +1,7 @@
 // What the firmware knows about a coin tube.
 
+import ./unit { Money }
+
 pub data Tube {
   // What one coin is worth, in the same unit as the amount owed. Use 0 for a slot with no tube.
   value: u32,
@@ -11,8 +13,9 @@ pub data Tube {
   is_jammed: Bool = false,
 }
 
-// An amount that the search counts in, such as 5 cents.
-pub type Unit = u32 where it > 0
+pub Tube is Money {
+  fn worth(self) -> u32 { @value }
+}
 
 // Returns the most coins that a plan may take from this tube.
 pub fn Tube.available(self) -> u16 {
