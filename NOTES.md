@@ -37,16 +37,12 @@
 ## Other rules
 - A tube that's already below its reserve is all reserve. Leaving it untouched counts as leaving its
   reserve alone.
-- Tubes may come in any order, and several may hold the same coin. A value of 0 is a slot with no
-  tube, and is never used.
 - Of two equally good payouts, with or without a limit, the one with fewer coins from the last tube
   wins, then from the tube before that, and so on.
 - The unpaid total is 64-bit, and the sample machine never resets it. It also counts what goes unpaid
   when firmware calls `machine_pay` directly.
 - A machine with every tube taken out refuses any change, and needs no extra scratch to say so.
 - Owing nothing succeeds whatever the stock, and drops nothing. It still needs one entry of scratch.
-- Amounts and values are 32-bit, in any one unit. Counts and reserves are 16-bit.
-- Reserves never alter which kinds are taken, or which prices are assured.
 - A free item counts as a price that can be sold. So with one on the list, a piece that reaches the
   highest price is taken if it can be paid back, even if it can buy nothing else.
 - A wrong kind fails the call even if its tube is jammed, or there are no prices. A slot with no tube
