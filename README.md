@@ -12,7 +12,7 @@ written in Stet, and builds for 64-bit x86 and Arm processors.
 To plan a payout, you pass the amount owed and three arrays:
 
 - The **tubes** describe the coins on hand. Each has a coin's value, a count and a **reserve**, which is
-  how many coins the operator wants left in it. A reserve is used only if there's no other way to pay.
+  how many coins the operator wants left in it. Reserves are used only if every payout needs one.
   Tubes may come in any order, and several may hold the same coin. A value of 0 is a slot with no tube.
 - The **scratch** is working memory that you lend to the call, since the library has none of its own.
   Its contents don't matter before or afterward. [Sizing the scratch](#sizing-the-scratch) says how much
@@ -130,13 +130,13 @@ taking every piece left 90 with neither their item nor a full refund. Asking wha
 made 14,876 sales in place of 14,857. A jam can still leave someone short.
 
 ### Reserves
-**Reserves on large coins can cost sales.** To keep a quarter or a dollar in reserve,
-the machine pays out nickels and dimes, and later customers can't get change without those.
+**Reserves on large coins can cost sales.** To keep a quarter or a dollar in reserve, the machine pays
+out nickels and dimes, and later customers can't get change without those.
 
-**The coin return can empty the tubes, and reserves don't prevent it.** Refunds come
-first, and a note is paid back in coins, so anyone can change notes without buying. With 40 each of
-nickels, dimes and quarters, and reserves of 4, inserting a $1 note and pressing the coin return
-sixteen times leaves every tube empty.
+**The coin return can empty the tubes, and reserves don't prevent it.** Refunds come first, and a note
+is paid back in coins, so anyone can change notes without buying. With 40 each of nickels, dimes and
+quarters, and reserves of 4, inserting a $1 note and pressing the coin return sixteen times leaves every
+tube empty.
 
 ### The handful limit
 To spare a low tube, the machine sometimes pays a heap of small coins. The handful limit says how many
