@@ -5,9 +5,10 @@ set -e
 stet build --lib c --freestanding change.stet -o dist/c
 cc -O2 -ffreestanding -c dist/c/change_rt.c -o dist/change_rt.o
 
+# Usage: build SOURCE [FLAGS] [PROGRAM]
 build() {
   cc -O2 -Wall -Wextra -Werror $2 -iquote dist/c "hosts/c/$1.c" hosts/c/machine.c \
-    dist/change_rt.o dist/c/libchange.a -o "dist/$1"
+    dist/change_rt.o dist/c/libchange.a -o "dist/${3:-$1}"
 }
 
 build demo
@@ -31,8 +32,8 @@ dist/misuse
 build largest
 dist/largest
 
-build times
-dist/times deadline
+build times "" timer  # slow/times.sh uses dist/times as a folder.
+dist/timer deadline
 
 # Callers start by copying the example in README.md.
 awk '/^```/ { is_c = $0 == "```c"; next } is_c' README.md > dist/vend.c
